@@ -1,0 +1,167 @@
+// A game on a cartridge. `Layout.of` is the only way to make one, so every layout that the page
+// draws, saves or exports keeps the rules below, whatever proposed it.
+import ./cartridge { Cartridge }
+import ./piece { Id, Piece, Pieces }
+
+pub type Layout { pub readonly cartridge: Cartridge, pub readonly pieces: Pieces }
+  claim keeps_rules(@cartridge, @pieces)
+
+pub spec fn keeps_rules(cartridge: Cartridge, pieces: Pieces) -> Bool {
+  every id, piece in pieces {
+    is_seated(cartridge, piece)
+      and stands_apart(pieces, id, piece)
+      and has_sound_links(pieces, piece)
+      and sees_its_data(cartridge, pieces, piece)
+  }
+}
+
+// It's aligned, and crosses no bank's edge.
+pub spec fn is_seated(cartridge: Cartridge, piece: Piece) -> Bool {
+  place = piece.place() else return true
+  start = cartridge.start(place.bank)
+  place.bank < cartridge.bank_count
+    and start <= place.address
+    and place.address + piece.size <= start + cartridge.bank_size
+    and place.address % piece.alignment == 0
+}
+
+// It shares neither a byte nor its name with another piece.
+pub spec fn stands_apart(pieces: Pieces, id: Id, piece: Piece) -> Bool {
+  every other_id, other in pieces {
+    other_id == id or (not piece.overlaps(other) and piece.name != other.name)
+  }
+}
+
+// Only code reads or calls. It calls other code, and reads anything else.
+pub spec fn has_sound_links(pieces: Pieces, piece: Piece) -> Bool {
+  (piece.is_code() or (piece.reads.is_empty() and piece.calls.is_empty()))
+    and (every id in piece.reads { pieces.has(id) and not pieces[id].is_code() })
+    and (every call in piece.calls { pieces.has(call.callee) and pieces[call.callee].is_code() })
+}
+
+// All that it reads is in its own bank or a fixed one. While any of that waits, the code waits too,
+// unless a pin holds it.
+pub spec fn sees_its_data(cartridge: Cartridge, pieces: Pieces, piece: Piece) -> Bool {
+  here = piece.place() else return true
+  every id in piece.reads {
+    pieces.has(id) and match pieces[id].place() {
+      some(there) => there.bank == here.bank or there.bank < cartridge.fixed_count
+      none => piece.is_pinned()
+    }
+  }
+}
+
+// A rule that was broken, with the pieces that broke it.
+pub type Fault =
+  | outside_bank(Piece, Cartridge)
+  | misaligned(Piece)
+  | overlap(Piece, Piece)
+  | same_name(Piece)
+  | links_from_data(Piece)
+  | link_to_nothing(Piece)
+  | reads_code(reader: Piece, target: Piece)
+  | calls_data(caller: Piece, target: Piece)
+  | out_of_sight(reader: Piece, target: Piece)
+
+pub fn Layout.empty(cartridge: Cartridge) -> Layout { Layout { cartridge, pieces: Map() } }
+
+pub fn Layout.of(cartridge: Cartridge, take pieces: Pieces) -> Layout fails Fault {
+  claim succeeds == keeps_rules(cartridge, pieces)
+  claim if succeeds {
+    result.cartridge == cartridge and identical(result.pieces, pieces)
+  }
+
+  for id, piece in pieces {
+    check_seat(cartridge, piece)
+    check_apart(pieces, id, piece)
+    check_links(pieces, piece)
+    check_sight(cartridge, pieces, piece)
+  }
+
+  Layout { cartridge, pieces }
+}
+
+fn check_seat(cartridge: Cartridge, piece: Piece) {
+  claim succeeds == is_seated(cartridge, piece)
+
+  place = piece.place() else return
+  if not cartridge.holds(place, piece.size) { fail Fault.outside_bank(piece, cartridge) }
+  if place.address % piece.alignment != 0 { fail Fault.misaligned(piece) }
+}
+
+fn check_apart(pieces: Pieces, id: Id, piece: Piece) {
+  claim succeeds == stands_apart(pieces, id, piece)
+
+  for other_id, other in pieces {
+    if other_id == id { continue }
+    if piece.name == other.name { fail Fault.same_name(other) }
+    if piece.overlaps(other) { fail Fault.overlap(piece, other) }
+  }
+}
+
+fn check_links(pieces: Pieces, piece: Piece) {
+  claim succeeds == has_sound_links(pieces, piece)
+
+  has_links = not piece.reads.is_empty() or not piece.calls.is_empty()
+  if has_links and not piece.is_code() { fail Fault.links_from_data(piece) }
+  for id in piece.reads {
+    target = pieces.get(id) else fail Fault.link_to_nothing(piece)
+    if target.is_code() { fail Fault.reads_code(piece, target) }
+  }
+
+  for call in piece.calls {
+    target = pieces.get(call.callee) else fail Fault.link_to_nothing(piece)
+    if not target.is_code() { fail Fault.calls_data(piece, target) }
+  }
+}
+
+fn check_sight(cartridge: Cartridge, pieces: Pieces, piece: Piece) {
+  claim succeeds == sees_its_data(cartridge, pieces, piece)
+
+  here = piece.place() else return
+  for id in piece.reads {
+    target = pieces.get(id) else fail Fault.link_to_nothing(piece)
+    is_allowed = match target.place() {
+      some(there) => cartridge.sees(here.bank, there.bank)
+      none => piece.is_pinned()
+    }
+
+    if not is_allowed { fail Fault.out_of_sight(piece, target) }
+  }
+}
+
+pub fn Layout.is_complete(self) -> Bool { @pieces.all((_, piece) => not piece.is_waiting()) }
+
+pub fn Layout.ids_where(self, is_wanted: fn(Piece) -> Bool) -> List<Id> {
+  @pieces.keys().filter(id => is_wanted(@pieces[id]))
+}
+
+pub fn Layout.waiting(self) -> List<Id> { @ids_where(piece => piece.is_waiting()) }
+
+pub fn Layout.readers_of(self, id: Id) -> List<Id> { @ids_where(piece => piece.reads.has(id)) }
+
+// Writing one piece into the ROM image never damages another, or runs off the image's end.
+pub proof fn no_byte_is_written_twice(layout: Layout, first: Id, second: Id) {
+  require first != second and layout.pieces.has(first) and layout.pieces.has(second)
+
+  spec (a, b) = (layout.pieces[first], layout.pieces[second])
+  claim if a.place() is some(at_a) and b.place() is some(at_b) {
+    from_a = layout.cartridge.rom_offset(at_a)
+    from_b = layout.cartridge.rom_offset(at_b)
+    (from_a + a.size <= from_b or from_b + b.size <= from_a)
+      and 0 <= from_a
+      and from_a + a.size <= layout.cartridge.capacity()
+  }
+}
+
+// Once nothing waits, running code never finds its data switched out, whichever bank is `mapped`.
+pub proof fn running_code_finds_its_data(layout: Layout, code: Id, target: Id, mapped: Int) {
+  require layout.is_complete() and layout.pieces.has(code) and layout.pieces[code].reads.has(target)
+  claim if is_visible(layout, code, mapped) { is_visible(layout, target, mapped) }
+}
+
+spec fn is_visible(layout: Layout, id: Id, mapped: Int) -> Bool {
+  piece = layout.pieces.get(id) else return false
+  place = piece.place() else return false
+  place.bank == mapped or place.bank < layout.cartridge.fixed_count
+}

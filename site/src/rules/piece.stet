@@ -1,0 +1,77 @@
+// One piece of the game, and where it is.
+import json { Json }
+import ./cartridge { Place, address_space }
+
+pub const max_rate = 1_000_000
+pub const alignments: List<Alignment> = List.filled_by(16, power => 1 << power)
+
+pub type Id = Int
+pub type ByteCount = Int where 1 <= it <= address_space
+pub type Alignment = Int where 1 <= it <= 32768 and (it & (it - 1)) == 0
+
+// Calls in a second of play.
+pub type Rate = Int where 1 <= it <= max_rate
+
+// A name goes into source files as it is, so it has to be a label that any assembler takes.
+pub type Name = Text where is_label(it)
+
+pub fn is_label(text: Str) -> Bool {
+  text.size > 0
+    and not text[0].is_digit()
+    and text.bytes.all(c => c is 'a'..='z' | 'A'..='Z' | '0'..='9' | '_')
+}
+
+pub table Kind | label: Str {
+  code         | "Code"
+  graphics     | "Graphics"
+  music        | "Music"
+  level        | "Level"
+  data         | "Data"
+}
+
+// A piece that's waiting is off the cartridge. It remembers where it last was, so that a repack can
+// put it back there.
+pub type Spot = waiting(last: Place?) | packed(Place) | pinned(Place)
+
+pub data Call { callee: Id, rate: Rate }
+
+pub data Piece {
+  name: Name,
+  kind: Kind,
+  size: ByteCount,
+  alignment: Alignment = 1,
+  reads: List<Id> = [],
+  calls: List<Call> = [],
+  spot: Spot = :waiting(none),
+}
+
+pub Piece is Json
+
+pub type Pieces = Map<Id, Piece>
+
+pub fn Piece.is_code(self) -> Bool { @kind == :code }
+pub fn Piece.is_pinned(self) -> Bool { @spot is :pinned(_) }
+pub fn Piece.is_waiting(self) -> Bool { @spot is :waiting(_) }
+
+pub fn Piece.place(self) -> Place? {
+  match @spot {
+    :waiting(_) => none
+    :packed(place) | :pinned(place) => place
+  }
+}
+
+// Where it is, or else where it was before it had to wait.
+pub fn Piece.last_place(self) -> Place? {
+  match @spot {
+    :waiting(last) => last
+    :packed(place) | :pinned(place) => place
+  }
+}
+
+pub fn Piece.overlaps(self, other: Piece) -> Bool {
+  mine = @place() else return false
+  theirs = other.place() else return false
+  mine.bank == theirs.bank
+    and mine.address < theirs.address + other.size
+    and theirs.address < mine.address + @size
+}

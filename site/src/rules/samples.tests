@@ -1,0 +1,39 @@
+// Short ways to write the pieces and layouts that tests need.
+import ./cartridge { Cartridge, Place }
+import ./layout { Layout }
+import ./piece { Call, Id, Piece, Spot }
+
+// Bank 0 is fixed at 0 to 1023, and banks 1 to 3 take turns at 1024 to 2047.
+pub const small = Cartridge { bank_size: 1024, bank_count: 4, fixed_count: 1 }
+
+pub fn at(bank: Int, address: Int) -> Spot { :packed(Place { bank, address }) }
+pub fn pin(bank: Int, address: Int) -> Spot { :pinned(Place { bank, address }) }
+pub fn was_at(bank: Int, address: Int) -> Spot { :waiting(Place { bank, address }) }
+
+pub fn art(name: Str, size: Int, spot: Spot = :waiting(none), alignment: Int = 1) -> Piece {
+  Piece { name, kind: :graphics, size, alignment, spot }
+}
+
+pub fn code(
+  name: Str,
+  size: Int,
+  spot: Spot = :waiting(none),
+  reads: List<Id> = [],
+  calls: List<(Id, Int)> = [],
+) -> Piece {
+  Piece {
+    name,
+    kind: :code,
+    size,
+    spot,
+    reads,
+    calls: calls.map(((callee, rate)) => Call { callee, rate }),
+  }
+}
+
+// Each piece's id is its position.
+pub fn layout_of(pieces: [Piece], cartridge: Cartridge = small) -> Layout {
+  Layout.of(cartridge, Map.of_pairs(List.filled_by(pieces.size, id => (id, pieces[id]))))
+}
+
+pub fn spots(layout: Layout) -> List<Spot> { layout.pieces.map((_, piece) => piece.spot) }
