@@ -1,6 +1,6 @@
 // One piece of the game, and where it is.
 import json { Json }
-import ./cartridge { Place, address_space }
+import ./cartridge { Cartridge, Place, address_space }
 
 pub const max_rate = 1_000_000
 pub const alignments: List<Alignment> = List.filled_by(16, power => 1 << power)
@@ -66,6 +66,16 @@ pub fn Piece.last_place(self) -> Place? {
     :waiting(last) => last
     :packed(place) | :pinned(place) => place
   }
+}
+
+// The same piece, taken off the cartridge unless a pin holds it.
+pub fn Piece.lifted(self) -> Piece {
+  if @spot is :packed(place) { Piece { ..self, spot: :waiting(place) } } else { self }
+}
+
+pub fn Piece.sits_in(self, cartridge: Cartridge) -> Bool {
+  place = @place() else return false
+  cartridge.holds(place, @size) and place.address % @alignment == 0
 }
 
 pub fn Piece.overlaps(self, other: Piece) -> Bool {
