@@ -1,0 +1,106 @@
+// A packing in progress, which says what bank each piece is in. Addresses are only worked out when
+// they're asked for, since most drafts are thrown away.
+import ../rules/cartridge { Place }
+import ../rules/piece { Id }
+import ./fitting { Fit }
+import ./puzzle { Puzzle }
+
+// `padded` is what the members without pins would take if each one needed the most padding that it
+// could. `fit` is forgotten whenever the members change.
+data Load { members: List<Int> = [], used: Int = 0, padded: Int = 0, fit: Fit? = none }
+
+pub type Draft { pub readonly banks: List<Int?>, loads: List<Load> }
+
+// Starts with each piece where the layout has it.
+pub fn Draft.of(puzzle: Puzzle) -> Draft {
+  var draft = Draft {
+    banks: List.filled(puzzle.nodes.size, none),
+    loads: List.filled(puzzle.cartridge.bank_count, Load {}),
+  }
+
+  for at, node in puzzle.nodes {
+    if node.was_placed and node.home is some(home) { draft.add(puzzle, at, home.bank) }
+  }
+
+  draft
+}
+
+pub fn Draft.members(self, bank: Int) -> [Int] { @loads[bank].members }
+
+pub fn Draft.is_waiting(self, at: Int) -> Bool { @banks[at] is none }
+
+pub fn Draft.waiting(self) -> List<Int> {
+  var waiting = List<Int>()
+  for at, bank in @banks {
+    if bank is none { waiting.push(at) }
+  }
+
+  waiting
+}
+
+pub fn Draft.add(edit self, puzzle: Puzzle, at: Int, bank: Int) {
+  @banks[at] = bank
+  @loads[bank].members.push(at)
+  @loads[bank].count(puzzle, at, 1)
+}
+
+pub fn Draft.remove(edit self, puzzle: Puzzle, at: Int) {
+  bank = @banks[at].take() else return
+  @loads[bank].members.retain(member => member != at)
+  @loads[bank].count(puzzle, at, -1)
+}
+
+fn Load.count(edit self, puzzle: Puzzle, at: Int, sign: Int) {
+  node = puzzle.nodes[at]
+  @used += sign * node.size
+  if not node.is_pinned { @padded += sign * (node.size + node.alignment - 1) }
+  @fit = none
+}
+
+pub fn Draft.has_room(self, puzzle: Puzzle, newcomers: [Int], bank: Int) -> Bool {
+  load = @loads[bank]
+  var totals = Load { used: load.used, padded: load.padded }
+  for at in newcomers { totals.count(puzzle, at, 1) }
+
+  if totals.used > puzzle.cartridge.bank_size { return false }
+  totals.padded <= puzzle.open_runs[bank]
+    or fit_in(puzzle, load.members + newcomers, bank) is not none
+}
+
+fn fit_in(puzzle: Puzzle, members: [Int], bank: Int) -> Fit? {
+  items = members.map(at => puzzle.nodes[at].item_in(bank))
+  fitting.fit(items, puzzle.cartridge.start(bank), puzzle.cartridge.end(bank))
+}
+
+// Gives every placed piece an address, and returns how many are at their old ones. It's none in the
+// rare case that a bank no longer fits together after losing a piece.
+pub fn Draft.find_addresses(edit self, puzzle: Puzzle) -> Int? {
+  var kept = 0
+  for bank, edit load in @loads {
+    if load.fit is none { load.fit = fit_in(puzzle, load.members, bank) }
+    kept += try load.fit?.kept
+  }
+
+  kept
+}
+
+// The places that `find_addresses` found.
+pub fn Draft.places(self, puzzle: Puzzle) -> Map<Id, Place> {
+  var places = Map<Id, Place>()
+  for bank, load in @loads {
+    fit = load.fit else panic("the addresses haven't been found")
+    for slot, at in load.members {
+      places[puzzle.nodes[at].id] = Place { bank, address: fit.addresses[slot] }
+    }
+  }
+
+  places
+}
+
+pub fn Draft.far_call_rate(self, puzzle: Puzzle) -> Int {
+  puzzle.edges.sum(edge => {
+    from = @banks[edge.caller] else return 0
+    to = @banks[edge.callee] else return 0
+    if puzzle.cartridge.sees(from, to) { 0 } else { edge.rate }
+  })
+}

@@ -1,0 +1,67 @@
+// A layout in the form that the search needs. A piece is known by its position in `nodes`, and each
+// link can be followed from either end.
+import ../rules/bank_map { map_banks }
+import ../rules/cartridge { Cartridge, Place }
+import ../rules/edits
+import ../rules/layout { Layout }
+import ../rules/piece { Id }
+import ./fitting { Item }
+
+pub data Edge { caller: Int, callee: Int, rate: Int }
+
+pub data Node {
+  id: Id,
+  size: Int,
+  alignment: Int,
+  is_code: Bool,
+  is_pinned: Bool,
+  was_placed: Bool,
+  home: Place?,
+  // For code, the data that it reads. For data, the code that reads it.
+  partners: List<Int> = [],
+  // The calls that it makes, and those that it gets.
+  edges: List<Edge> = [],
+}
+
+pub fn Node.item_in(self, bank: Int) -> Item {
+  home = if @home is some(place) and place.bank == bank { some(Int(place.address)) } else { none }
+  Item { size: @size, alignment: @alignment, home, is_pinned: @is_pinned }
+}
+
+// `open_runs` has the longest run of bytes in each bank that no pin takes.
+pub data Puzzle { cartridge: Cartridge, nodes: List<Node>, edges: List<Edge>, open_runs: List<Int> }
+
+pub fn Puzzle.of(layout: Layout) -> Puzzle {
+  var nodes = layout.pieces.map((id, piece) => Node {
+    id,
+    size: piece.size,
+    alignment: piece.alignment,
+    is_code: piece.is_code(),
+    is_pinned: piece.is_pinned(),
+    was_placed: not piece.is_waiting(),
+    home: piece.last_place(),
+  })
+
+  var edges = List<Edge>()
+  for id, piece in layout.pieces {
+    at = position_of(layout, id)
+    for target in piece.reads.map(target => position_of(layout, target)) {
+      nodes[at].partners.push_unique(target)
+      nodes[target].partners.push_unique(at)
+    }
+
+    for call in piece.calls {
+      edge = Edge { caller: at, callee: position_of(layout, call.callee), rate: call.rate }
+      edges.push(edge)
+      for end in [edge.caller, edge.callee] { nodes[end].edges.push(edge) }
+    }
+  }
+
+  pins_alone = edits.rearranged(layout, Map()) catch _ { panic("the pins alone keep the rules") }
+  open_runs = map_banks(pins_alone).map(bank => bank.largest_gap())
+  Puzzle { cartridge: layout.cartridge, nodes, edges, open_runs }
+}
+
+fn position_of(layout: Layout, id: Id) -> Int {
+  layout.pieces.position(id) else panic("a layout's links all lead somewhere")
+}
