@@ -71,10 +71,11 @@ pub fn Layout.of(cartridge: Cartridge, take pieces: Pieces) -> Layout fails Faul
     result.cartridge == cartridge and identical(result.pieces, pieces)
   }
 
+  // A wrong link is reported first, since it can be the cause of a fault in some other piece.
+  for _, piece in pieces { check_links(pieces, piece) }
   for id, piece in pieces {
     check_seat(cartridge, piece)
     check_apart(pieces, id, piece)
-    check_links(pieces, piece)
     check_sight(cartridge, pieces, piece)
   }
 

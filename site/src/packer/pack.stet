@@ -1,0 +1,15 @@
+// Packing. The search proposes, and the rules decide.
+import ../rules/edits { is_rearrangement, rearranged }
+import ../rules/layout { Layout }
+import ./placing { Goal }
+import ./search
+
+const usual_rounds = 12_000
+
+// Another seed tries other packings, so packing again may find a better one.
+pub fn pack(layout: Layout, goal: Goal, seed: Int = 0, rounds: u16 = usual_rounds) -> Layout {
+  claim is_rearrangement(layout, result)
+
+  places = search.propose(layout, goal, rounds, seed) else return layout
+  rearranged(layout, places) catch _ { panic("the search proposed a layout that breaks a rule") }
+}

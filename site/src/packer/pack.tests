@@ -1,0 +1,148 @@
+import random
+import ../rules/cartridge { Cartridge }
+import ../rules/piece { Call, Piece }
+import ../rules/samples { art, at, code, layout_of, pin, small, spots, was_at }
+import ../rules/switching { switches }
+
+test "busy callers share a bank, and the rare call is the far one" {
+  layout = layout_of([
+    art("ballast", 1024, pin(0, 0)),
+    code("a", 500, at(1, 1024), calls: [(2, 1), (3, 100)]),
+    code("b", 500, at(1, 1524), calls: [(4, 100)]),
+    code("c", 500, at(2, 1024)),
+    code("d", 500, at(2, 1524)),
+  ])
+  expect switches(layout) == 400
+  expect switches(pack(layout, :fewest_switches)) == 2
+  expect pack(layout, :fewest_moves) == layout
+}
+
+test "a level that has grown moves, and its code goes back where it was" {
+  layout = layout_of([
+    code("logic", 100, was_at(1, 1024), reads: [1]),
+    art("map", 400, was_at(1, 1124)),
+    art("song", 50, at(1, 1300)),
+    art("tiles", 50, at(1, 1350)),
+  ])
+  expect spots(pack(layout, :fewest_moves)) == [at(1, 1024), at(1, 1400), at(1, 1300), at(1, 1350)]
+}
+
+test "a cartridge is filled to its last byte" {
+  sizes = [512, 300, 212, 400, 400, 224, 700, 162, 162, 341, 341, 342]
+  layout = layout_of(List.filled_by(sizes.size, i => art("piece_{i}", sizes[i])))
+  expect pack(layout, each(Goal.fewest_switches, Goal.fewest_moves)).is_complete()
+}
+
+test "a placed piece isn't thrown out for a larger one" {
+  two = Cartridge { ..small, bank_count: 2 }
+  layout = layout_of(
+    [art("a", 600, at(0, 0)), art("b", 600, at(1, 1024)), art("c", 900), art("d", 9)],
+    two,
+  )
+  expect pack(layout, :fewest_switches).waiting() == [2]
+}
+
+test "there may be nothing to pack" {
+  expect pack(layout_of([]), :fewest_switches) == layout_of([])
+}
+
+// Four pieces of code and three of data, with links at random.
+fn small_game(seed: Int) -> Layout {
+  var rng = random.new(seed)
+  pieces = List.filled_by(7, id => {
+    size = 50 + rng.below(600)
+    if id >= 4 { return art("p{id}", size) }
+    reads = [4, 5, 6].filter(_ => rng.chance(0.3))
+    calls = [0, 1, 2, 3].filter(_ => rng.chance(0.5)).map(it => (it, 1 + rng.below(99)))
+    code("p{id}", size, reads: reads, calls: calls)
+  })
+
+  layout_of(pieces, Cartridge { bank_size: 1024, bank_count: 3, fixed_count: rng.below(3) })
+}
+
+// Tries every bank for every piece. It's none if no way keeps the rules.
+fn fewest_possible_switches(layout: Layout) -> Int? {
+  (pieces, fixed) = (layout.pieces.values(), layout.cartridge.fixed_count)
+  List
+    .filled_by(3.pow(pieces.size), way => way)
+    .filter_map(way => {
+      banks = List.filled_by(pieces.size, i => way / 3.pow(i) % 3)
+      var used = [0, 0, 0], total = 0
+      for i, piece in pieces {
+        used[banks[i]] += piece.size
+        if piece.reads.any(it => banks[it] >= fixed and banks[it] != banks[i]) { return none }
+        for call in piece.calls {
+          if banks[call.callee] >= fixed and banks[call.callee] != banks[i] {
+            total += 2 * call.rate
+          }
+        }
+      }
+
+      if used.all(bytes => bytes <= 1024) { some(total) } else { none }
+    })
+    .min()
+}
+
+test "small games get the best packing that there is" {
+  set_time_limit(120s)
+  for seed in 0..100 {
+    layout = small_game(seed)
+    packed = pack(layout, :fewest_switches, rounds: 2000)
+    found = if packed.is_complete() { some(switches(packed)) } else { none }
+    expect (seed, found) == (seed, fewest_possible_switches(layout))
+  }
+}
+
+type Slot = Int where 0 <= it < 7
+type Bytes = Int where 1 <= it <= 1100
+type Few = Int where 0 <= it <= 2
+
+type Step =
+  | resize(Slot, Bytes)
+  | align(Slot, Few)
+  | pin_at(Slot, bank: Few, Bytes)
+  | link(Slot, Few)
+  | fix_banks(Few)
+  | repack(Goal)
+
+// Returns the piece that a step asks for.
+fn edited(layout: Layout, step: Step) -> (Int, Piece)? {
+  match step {
+    :resize(id, size) => (id, Piece { ..layout.pieces[id], size })
+    :align(id, power) => (id, Piece { ..layout.pieces[id], alignment: 16.pow(power) })
+    :pin_at(id, bank, offset) => (
+      id,
+      Piece { ..layout.pieces[id], spot: pin(bank, layout.cartridge.start(bank) + offset - 1) },
+    )
+    :link(id, target) => (id, Piece { ..layout.pieces[id], reads: [4 + target] })
+    else => none
+  }
+}
+
+test "through any session, pins stay, and packing only ever helps" (seed: u8, steps: List<Step>) {
+  var layout = pack(small_game(seed), :fewest_switches, rounds: 40)
+  for step in steps {
+    before = copy layout
+    change = edited(before, step)
+    if change is some((id, piece)) {
+      layout = edits.with_piece(before, id, piece) catch fault {
+        // Only a pin is a reason to refuse a new size or alignment.
+        expect piece.is_pinned() or fault is :links_from_data(_)
+        continue
+      }
+    } else if step is :fix_banks(fixed_count) {
+      layout = edits.with_cartridge(before, Cartridge { ..before.cartridge, fixed_count }) catch _ {
+        expect before.pieces.any((_, piece) => piece.is_pinned())
+        continue
+      }
+    } else if step is :repack(goal) {
+      layout = pack(before, goal, rounds: 40)
+      expect layout.waiting().all(id => before.waiting().has(id))
+      expect not before.is_complete() or switches(layout) <= switches(before)
+    }
+
+    for id, piece in before.pieces {
+      expect not piece.is_pinned() or change?.0 == id or layout.pieces[id].spot == piece.spot
+    }
+  }
+}

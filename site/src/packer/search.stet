@@ -1,0 +1,83 @@
+// Looks for a good packing by lifting a few pieces and placing them again, thousands of times.
+// Early in each cycle it accepts drafts that are a little worse, so that it can get out of dead
+// ends.
+// Nothing here is trusted: its answer is only a proposal, which pack.stet checks.
+import random { Rng }
+import ../rules/cartridge { Place }
+import ../rules/layout { Layout }
+import ../rules/piece { Id }
+import ./draft { Draft }
+import ./lifting { lift_some }
+import ./placing { Goal, place_waiting }
+import ./puzzle { Puzzle }
+
+const cycles = 4
+
+pub fn propose(layout: Layout, goal: Goal, rounds: Size, seed: Int) -> Map<Id, Place>? {
+  if layout.pieces.is_empty() { return none }
+  puzzle = Puzzle.of(layout)
+  var rng = random.new(seed)
+  var best = try Scored.of(Draft.of(puzzle), puzzle, goal)
+  for _ in 0..cycles { best = cycle(best, puzzle, goal, rounds / cycles, edit rng) }
+  best.draft.places(puzzle)
+}
+
+fn cycle(take best: Scored, puzzle: Puzzle, goal: Goal, rounds: Int, edit rng: Rng) -> Scored {
+  var current = copy best
+  for round in 0..rounds {
+    var draft = copy current.draft
+    if round > 0 { lift_some(edit draft, puzzle, edit rng) }
+    place_waiting(edit draft, puzzle, goal, edit rng)
+
+    left = 1.0 - F64(round) / F64(rounds)
+    limit = current.score.loosened(left * left * left * rng.float())
+    if Score.of(draft, puzzle, goal, in_old_banks(draft, puzzle)) > limit { continue }
+    next = Scored.of(draft, puzzle, goal) else continue
+    if next.score > limit { continue }
+
+    current = next
+    if current.score < best.score and not drops_a_piece(current.draft, puzzle) { best = current }
+  }
+
+  best
+}
+
+// Lower is better.
+data Score { waiting_bytes: Int, first: Int, second: Int }
+Score is Ordered
+
+// `kept` is how many pieces are at their old addresses.
+fn Score.of(draft: Draft, puzzle: Puzzle, goal: Goal, kept: Int) -> Score {
+  (far, moves) = (draft.far_call_rate(puzzle), puzzle.nodes.size - kept)
+  newcomers = puzzle.nodes.count(node => node.home is none)
+  (first, second) = if goal == :fewest_switches { (far, moves) } else { (moves - newcomers, far) }
+  Score { waiting_bytes: draft.waiting().sum(at => puzzle.nodes[at].size), first, second }
+}
+
+// The worst score to accept. `heat` is from 0 to 1.
+fn Score.loosened(self, heat: F64) -> Score {
+  slack = heat * (F64(@first) / 4.0 + 3.0)
+  Score { ..self, first: @first + slack.to_int_clamped(0, @first + 3) }
+}
+
+data Scored { draft: Draft, score: Score }
+
+fn Scored.of(take draft: Draft, puzzle: Puzzle, goal: Goal) -> Scored? {
+  kept = try draft.find_addresses(puzzle)
+  Scored { score: Score.of(draft, puzzle, goal, kept), draft }
+}
+
+// No more pieces than this can be at their old addresses, and it's much quicker to count.
+fn in_old_banks(draft: Draft, puzzle: Puzzle) -> Int {
+  var count = 0
+  for at, node in puzzle.nodes {
+    if node.home is some(home) and draft.banks[at] == home.bank { count += 1 }
+  }
+
+  count
+}
+
+// The search may pass through such drafts, but it never ends on one.
+fn drops_a_piece(draft: Draft, puzzle: Puzzle) -> Bool {
+  draft.waiting().any(at => puzzle.nodes[at].was_placed)
+}
