@@ -59,6 +59,27 @@ pub fn with_cartridge(layout: Layout, cartridge: Cartridge) -> Layout fails Faul
   settle(cartridge, lift_where(layout.pieces, (_, piece) => not piece.sits_in(cartridge)))
 }
 
+// Makes a layout from pieces that may not keep the rules, as when a file has been edited by hand.
+// Of two that overlap, the lower one is taken to have grown, and waits unless it's pinned.
+pub fn salvage(cartridge: Cartridge, pieces: Pieces) -> Layout fails Fault {
+  claim if succeeds {
+    every id, piece in pieces { stays_or_waits(result.pieces, id, piece) }
+  }
+
+  seated = lift_where(pieces, (_, piece) => not piece.sits_in(cartridge))
+  apart = lift_where(
+    seated,
+    (id, piece) => seated.any((other_id, other) => other_id != id and gives_way(piece, other)),
+  )
+  settle(cartridge, apart)
+}
+
+fn gives_way(piece: Piece, other: Piece) -> Bool {
+  mine = piece.place() else return false
+  theirs = other.place() else return false
+  piece.overlaps(other) and (other.is_pinned() or mine.address <= theirs.address)
+}
+
 // Moves each piece that isn't pinned to its place in `places`, or has it wait if it has none. This
 // is all that the packer can do to a layout.
 pub fn rearranged(layout: Layout, places: Map<Id, Place>) -> Layout fails Fault {

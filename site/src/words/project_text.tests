@@ -1,0 +1,69 @@
+import ../rules/samples { art, at, code, layout_of, pin, spots, was_at }
+
+const heading = "cartridge 4 x 1K fixed 1\n"
+
+test "a project reads back as it was written" {
+  layout = layout_of([
+    code("main", 10, pin(0, 0), reads: [2, 3], calls: [(1, 60)]),
+    code("menu", 20, at(1, 1024)),
+    art("font", 256, was_at(2, 1280), alignment: 256),
+    art("logo", 5),
+  ])
+  text = """
+    cartridge 4 x 1K fixed 1
+
+    code main 10 pinned 0:$0000
+      reads font logo
+      calls menu 60
+    code menu 20 at 1:$0400
+    graphics font 256 align 256 was 2:$0500
+    graphics logo 5
+
+    """
+  expect write(layout) == text
+  expect read(text) == layout
+  expect read(text.replace("\n", "\t# A comment.\r\n")) == layout
+}
+
+test "a piece whose size was raised by hand waits, and the others stay" {
+  text =
+    "{heading}level a 101 at 0:0\nlevel b 10 at 0:100\nlevel c 9 at 0:505\nlevel d 9 pinned 0:500"
+  expect spots(read(text)) == [was_at(0, 0), at(0, 100), was_at(0, 505), pin(0, 500)]
+}
+
+test "a mistake is reported with its line" {
+  line = each(
+    "code a",
+    "code 1a 5",
+    "code a 0",
+    "sprite a 5",
+    "code a 5 align 3",
+    "code a 5 at 7",
+    "code a 5 pinned 0:0 at 0:9",
+    "code main 5",
+    "reads nobody",
+    "calls main",
+    "calls main 0",
+    "cartridge 2 x 1K fixed 1",
+  )
+  expect read("{heading}code main 1\n{line}") fails Unreadable { line: some(3), .. }
+}
+
+test "the cartridge has to be there, and possible" {
+  expect read("") fails Unreadable { line: none, .. }
+  line = each(
+    "0 x 1K fixed 0",
+    "257 x 1K fixed 1",
+    "4 x 3K fixed 1",
+    "4 x 1K fixed 4",
+    "4 x 32K fixed 2",
+  )
+  expect read("cartridge {line}") fails Unreadable { line: some(1), .. }
+}
+
+test "pins that clash are refused" {
+  expect read("{heading}data a 9 pinned 0:0\ndata b 1 pinned 0:8") fails Unreadable {
+    message: "a (pinned at 0:$0000) would overlap b (pinned at 0:$0008).",
+    ..,
+  }
+}
