@@ -4,7 +4,7 @@ import ../rules/layout { Layout }
 import ./placing { Goal }
 import ./search
 
-const usual_rounds = 12_000
+const usual_rounds = 18_000
 
 // Another seed tries other packings, so packing again may find a better one.
 pub fn pack(layout: Layout, goal: Goal, seed: Int = 0, rounds: u16 = usual_rounds) -> Layout {

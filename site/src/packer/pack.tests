@@ -146,3 +146,29 @@ test "through any session, pins stay, and packing only ever helps" (seed: u8, st
     }
   }
 }
+
+// Each scene is a piece of code with two pieces of data. Together they fill most of the cartridge.
+pub fn large_game(scenes: Int) -> Layout {
+  var rng = random.new(scenes)
+  pieces = List.filled_by(3 * scenes, id => {
+    size = 100 + rng.below(1000)
+    if id >= scenes { return art("p{id}", size, alignment: 16.pow(rng.below(3))) }
+    calls = [1, 2, 5].map(step => ((id + step) % scenes, 3.pow(rng.below(6))))
+    code("p{id}", size, reads: [scenes + id, 2 * scenes + id], calls: calls)
+  })
+
+  layout_of(pieces, Cartridge { bank_size: 8192, bank_count: scenes / 4, fixed_count: 1 })
+}
+
+test "a game of 384 pieces is packed, and then takes a larger level with few moves" {
+  set_time_limit(120s)
+  packed = pack(large_game(128), :fewest_switches)
+  expect packed.is_complete()
+
+  level = packed.pieces[200]
+  grown = edits.with_piece(packed, 200, Piece { ..level, size: level.size + 900 })
+  expect not grown.is_complete()
+  repacked = pack(grown, :fewest_moves)
+  expect repacked.is_complete()
+  expect repacked.pieces.count((id, piece) => piece.spot != packed.pieces[id].spot) <= 4
+}

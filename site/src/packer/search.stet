@@ -12,6 +12,7 @@ import ./placing { Goal, place_waiting }
 import ./puzzle { Puzzle }
 
 const cycles = 4
+const typical_lift = 8.0
 
 pub fn propose(layout: Layout, goal: Goal, rounds: Size, seed: Int) -> Map<Id, Place>? {
   if layout.pieces.is_empty() { return none }
@@ -30,7 +31,7 @@ fn cycle(take best: Scored, puzzle: Puzzle, goal: Goal, rounds: Int, edit rng: R
     place_waiting(edit draft, puzzle, goal, edit rng)
 
     left = 1.0 - F64(round) / F64(rounds)
-    limit = current.score.loosened(left * left * left * rng.float())
+    limit = current.score.loosened(left * left * left * rng.float(), puzzle.nodes.size)
     if Score.of(draft, puzzle, goal, in_old_banks(draft, puzzle)) > limit { continue }
     next = Scored.of(draft, puzzle, goal) else continue
     if next.score > limit { continue }
@@ -54,9 +55,10 @@ fn Score.of(draft: Draft, puzzle: Puzzle, goal: Goal, kept: Int) -> Score {
   Score { waiting_bytes: draft.waiting().sum(at => puzzle.nodes[at].size), first, second }
 }
 
-// The worst score to accept. `heat` is from 0 to 1.
-fn Score.loosened(self, heat: F64) -> Score {
-  slack = heat * (F64(@first) / 4.0 + 3.0)
+// The worst score to accept. At a `heat` of 1, the slack is the share of the score that belongs to
+// as many pieces as a round lifts.
+fn Score.loosened(self, heat: F64, piece_count: Int) -> Score {
+  slack = heat * (F64(@first) * typical_lift / F64(piece_count) + 3.0)
   Score { ..self, first: @first + slack.to_int_clamped(0, @first + 3) }
 }
 
