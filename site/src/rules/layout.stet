@@ -1,5 +1,6 @@
 // A game on a cartridge. `Layout.of` is the only way to make one, so every layout that the page
 // draws, saves or exports keeps the rules below, whatever proposed it.
+import json { Json }
 import ./cartridge { Cartridge }
 import ./piece { Id, Piece, Pieces }
 
@@ -140,6 +141,18 @@ pub fn Layout.ids_where(self, is_wanted: fn(Piece) -> Bool) -> List<Id> {
 pub fn Layout.waiting(self) -> List<Id> { @ids_where(piece => piece.is_waiting()) }
 
 pub fn Layout.readers_of(self, id: Id) -> List<Id> { @ids_where(piece => piece.reads.has(id)) }
+
+pub data Saved { cartridge: Cartridge, pieces: Pieces }
+pub Saved is Json
+
+// What's read back from the browser's storage goes through the same check.
+pub Layout is StandIn {
+  fn stand_in(self) -> Saved { Saved { cartridge: @cartridge, pieces: @pieces } }
+
+  fn from_stand_in(take saved: Saved) -> Layout? {
+    Layout.of(saved.cartridge, saved.pieces) catch _ { return none }
+  }
+}
 
 // Writing one piece into the ROM image never damages another, or runs off the image's end.
 pub proof fn no_byte_is_written_twice(layout: Layout, first: Id, second: Id) {

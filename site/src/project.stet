@@ -1,0 +1,24 @@
+// The project that's open, which is saved in the browser. Other files can read it, and can change
+// it only through the functions here.
+import json { Json }
+import storage
+import extra/undo
+import ./example
+import ./rules/bank_map { map_banks }
+import ./rules/layout { Layout }
+import ./rules/switching
+
+data Stored { layout: Layout }
+Stored is Json
+
+var history = undo.History<Layout>.new(max_steps: 200)
+
+// Undo would erase what another tab has done, so its history ends there.
+live store =
+  storage.slot("project", Stored { layout: example.game() }, on.outside_change: @history.clear())
+
+pub live current = @store.value.layout
+pub live banks = map_banks(@current)
+pub live far_calls = switching.far_calls(@current)
+pub live switches = switching.switches(@current)
+pub live waiting = @current.waiting()

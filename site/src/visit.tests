@@ -1,0 +1,36 @@
+// Opens the page on a game that's small enough to work out by hand.
+import json
+import test_tabs { BrowserTab, css, open_tab }
+import ./words/project_text
+
+// Bank 0 has 612 bytes in use, bank 1 has 900, bank 2 has 700, and bank 3 is empty. The far calls
+// are boot to hero (10), boot to cave (1) and hero to physics (60), which make 142 switches.
+pub const tiny_game = """
+  cartridge 4 x 1K fixed 1
+
+  code boot 100 pinned 0:$0000
+    calls hero 10
+    calls cave 1
+  graphics font 512 align 256 pinned 0:$0100
+  code hero 400 at 1:$0400
+    reads font
+    calls physics 60
+    calls boot 3
+  code physics 300 at 2:$0400
+  code cave 200 at 1:$0590
+    reads cave_map
+  level cave_map 300 at 1:$0658
+  music song 400 at 2:$0600
+
+  """
+
+pub fn open_game(text: Str = tiny_game) -> BrowserTab {
+  tab = open_tab("/")
+  saved = json.encode(project_text.read(text).stand_in())
+  tab.store(:local, "project", "\{\"layout\":{saved}}")
+  tab.reload()
+  tab
+}
+
+// The switches, the bytes used and free, and the largest gap.
+pub fn figures(tab: BrowserTab) -> List<Text> { tab.texts(css(".figures dd")) }
