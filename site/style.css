@@ -9,7 +9,7 @@
   --reading: #ffe14d;
 }
 
-body { background: light-dark(#f4f1e9, #141513); }
+html, body { background: light-dark(#f4f1e9, #141513); }
 
 .kind-code { --kind: #8fc1f7; }
 .kind-graphics { --kind: #f6b877; }
@@ -36,8 +36,49 @@ body { background: light-dark(#f4f1e9, #141513); }
 .overview { grid-area: overview; display: flex; flex-wrap: wrap; align-items: center; justify-content: space-between; gap: 12px; }
 .cartridge { grid-area: cartridge; }
 
+.tools { display: flex; flex-wrap: wrap; align-items: center; gap: 6px; }
+.pack { padding-inline: 26px; }
+
+.standing { margin-bottom: 10px; }
+.standing p { margin: 0; }
+
+.sidebar {
+  grid-area: sidebar;
+  position: sticky;
+  top: 12px;
+  display: grid;
+  align-self: start;
+  gap: 12px;
+  max-height: calc(100dvh - 24px);
+  overflow-y: auto;
+}
+
+.panel {
+  display: grid;
+  grid-template-columns: minmax(0, 1fr);
+  gap: 10px;
+  padding: 16px;
+  border: 1px solid var(--border);
+  border-radius: 12px;
+  background: var(--card);
+  font-size: 13.5px;
+}
+
+.panel :is(h2, h3, p) { margin: 0; overflow-wrap: anywhere; }
+.panel h2 { font-size: 15px; }
+
+.lines { max-height: 560px; margin: 0; padding: 0; overflow-y: auto; list-style: none; font-size: 13px; }
+.lines li { display: flex; align-items: baseline; justify-content: space-between; gap: 8px; padding-block: 4px; }
+.lines li > :last-child { flex: none; color: var(--muted-foreground); }
+.metered { background: linear-gradient(var(--far), var(--far)) left bottom no-repeat; }
+#moves { max-height: 230px; }
+
+.piece-link { display: inline; overflow-wrap: anywhere; text-align: start; }
+.piece-link .swatch { margin-right: 5px; }
+
 @media (width < 1200px) {
   .bench { grid-template: "overview" "cartridge" "sidebar" "sheets" / minmax(0, 1fr); }
+  .sidebar { position: static; max-height: none; }
 }
 
 @media (width < 520px) {

@@ -22,3 +22,21 @@ pub live banks = map_banks(@current)
 pub live far_calls = switching.far_calls(@current)
 pub live switches = switching.switches(@current)
 pub live waiting = @current.waiting()
+pub live can_undo = @history.can_undo()
+pub live can_redo = @history.can_redo()
+
+pub fn change_to(next: Layout) {
+  if next == @current { return }
+  @history.record(@current)
+  @store.set(Stored { layout: next })
+}
+
+pub fn step_back() {
+  var earlier = copy @current
+  if @history.undo(edit earlier) { @store.set(Stored { layout: earlier }) }
+}
+
+pub fn step_forward() {
+  var later = copy @current
+  if @history.redo(edit later) { @store.set(Stored { layout: later }) }
+}

@@ -1,6 +1,6 @@
 // Opens the page on a game that's small enough to work out by hand.
 import json
-import test_tabs { BrowserTab, css, open_tab }
+import test_tabs { BrowserTab, becomes_true, css, open_tab }
 import ./words/project_text
 
 // Bank 0 has 612 bytes in use, bank 1 has 900, bank 2 has 700, and bank 3 is empty. The far calls
@@ -34,3 +34,11 @@ pub fn open_game(text: Str = tiny_game) -> BrowserTab {
 
 // The switches, the bytes used and free, and the largest gap.
 pub fn figures(tab: BrowserTab) -> List<Text> { tab.texts(css(".figures dd")) }
+
+pub fn status(tab: BrowserTab) -> Text { tab.texts(css("#status")).join("") }
+
+// Presses one of the buttons that pack, and waits for the result.
+pub fn pack_with(tab: BrowserTab, button: Str) {
+  tab.click(button)
+  expect becomes_true(60s, () => not status(tab).starts_with("Trying"))
+}

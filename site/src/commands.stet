@@ -1,0 +1,23 @@
+// The keyboard's shortcuts.
+import widgets/shortcuts { Command }
+import ./packing
+import ./project
+
+type Action = pack | undo | redo
+
+const commands: List<Command<Action>> = [
+  Command { id: :pack, label: "Pack", keys: "p" },
+  Command { id: :undo, label: "Undo", keys: "mod+z" },
+  Command { id: :redo, label: "Redo", keys: "mod+shift+z" },
+]
+
+var listener = shortcuts.Listener()
+
+pub fn press(key: KeyEvent) {
+  chosen = @listener.press(key, commands) else return
+  match chosen {
+    :pack => packing.repack(:fewest_switches)
+    :undo => project.step_back()
+    :redo => project.step_forward()
+  }
+}

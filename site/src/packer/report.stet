@@ -1,0 +1,35 @@
+// What a packing changed.
+import ../rules/cartridge { Place }
+import ../rules/layout { Layout }
+import ../rules/piece { Id }
+import ../rules/switching { switches }
+import ../words/numbers { counted }
+
+pub data Move { key id: Id, from: Place?, to: Place }
+
+pub data Report { before: Layout, after: Layout }
+
+pub fn Report.moves(self) -> List<Move> {
+  @after.pieces.filter_map((id, piece) => {
+    (from, to) = (@before.pieces[id].last_place(), try piece.place())
+    if from == to { none } else { some(Move { id, from, to }) }
+  })
+}
+
+pub fn Report.summary(self) -> Text {
+  moved = "{counted(@moves().size, "piece", "pieces")} moved."
+  waiting = @after.waiting().size
+  if waiting > 0 {
+    return "No room was found for {counted(waiting, "piece", "pieces")}. {moved}"
+  }
+
+  if @after == @before { return "No better packing was found, so nothing moved." }
+
+  // The calls of pieces that were waiting weren't counted, so there's nothing to compare with.
+  now = switches(@after).with_commas()
+  if not @before.is_complete() {
+    return "Everything fits, with {now} switches a second. {moved}"
+  }
+
+  "Switches fell from {switches(@before).with_commas()} to {now} a second. {moved}"
+}

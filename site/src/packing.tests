@@ -1,0 +1,33 @@
+import test_tabs { css }
+import ./visit { figures, open_game, pack_with, status }
+
+with test_tabs
+
+test "the far calls are listed, with the costliest first" {
+  expect open_game().texts(css("#far-calls li"))
+    == ["hero → physics 120", "boot → hero 20", "boot → cave 2"]
+}
+
+// Neither hero nor cave fits beside the pins in bank 0, so the best is to put hero with physics.
+test "packing saves switches, and says what it moved" {
+  tab = open_game(visit.tiny_game.replace("physics 300 at", "physics 300 pinned"))
+  pack_with(tab, "Pack")
+  expect status(tab) == "Switches fell from 142 to 22 a second. 2 pieces moved."
+  expect figures(tab)[..3] == ["22", "2,212", "1,884"]
+  expect tab.texts(css("#moves li"))[0] == "hero 1:$0400 → 2:$052C"
+  expect tab.count(css(".wire")) == 2
+
+  pack_with(tab, "Pack")
+  expect status(tab) == "No better packing was found, so nothing moved."
+}
+
+test "a packing can be undone and redone, and outlasts a reload" {
+  tab = open_game()
+  expect tab.is_disabled("Undo")
+  pack_with(tab, "Pack")
+  tab.press("ctrl+z")
+  expect figures(tab)[0] == "142" and tab.count(css("#moves")) == 0
+  tab.click("Redo")
+  tab.reload()
+  expect figures(tab)[0] == "22"
+}

@@ -1,0 +1,50 @@
+// What the sidebar shows when nothing is selected.
+import ../packer/report { Report }
+import ../packing
+import ../project
+import ../words/numbers { place_text }
+import ./piece_link { PieceLink }
+
+pub view OverviewPanel() {
+  if packing.last_report is some(latest) and not latest.moves().is_empty() {
+    <Moves latest={latest}/>
+  }
+  <FarCalls/>
+}
+
+view Moves(latest: Report) {
+  <section class="panel">
+    <h2>"What moved"</h2>
+    <ul id="moves" class="lines">
+      for move in latest.moves() {
+        <li>
+          <PieceLink id={move.id}/>
+          <span class="mono">
+            " {move.from.map(it => place_text(it)) else "new"} → {place_text(move.to)}"
+          </span>
+        </li>
+      }
+    </ul>
+  </section>
+}
+
+view FarCalls() {
+  <section class="panel">
+    <h2>"Where the switches come from"</h2>
+    <p class="muted">
+      "Running code sees its own bank and the fixed ones. A call to any other bank takes two switches: one in, and one back."
+    </p>
+    if project.far_calls.first() is some(worst) {
+      <ul id="far-calls" class="lines">
+        for call in project.far_calls key (call.caller, call.callee) {
+          <li class="metered" style.background-size="{call.switches * 100 / worst.switches}% 2px">
+            <span><PieceLink id={call.caller}/>" → "<PieceLink id={call.callee}/></span>
+            <span class="mono">" {call.switches.with_commas()}"</span>
+          </li>
+        }
+      </ul>
+    } else {
+      <p>"No call has to switch banks."</p>
+    }
+  </section>
+}
