@@ -5,8 +5,6 @@
 :root {
   --font-mono: ui-monospace, "SF Mono", "Cascadia Mono", Menlo, Consolas, "DejaVu Sans Mono", monospace;
   --far: #ff5d5d;
-  --near: #ffffff;
-  --reading: #ffe14d;
 }
 
 html, body { background: light-dark(#f4f1e9, #141513); }
@@ -16,6 +14,10 @@ html, body { background: light-dark(#f4f1e9, #141513); }
 .kind-music { --kind: #d3aef5; }
 .kind-level { --kind: #9fdd94; }
 .kind-data { --kind: #ddd8c8; }
+
+.wire-far { --wire: var(--far); }
+.wire-near { --wire: white; }
+.wire-reading { --wire: #ffe14d; }
 
 .swatch { display: inline-block; flex: none; width: 10px; height: 10px; border-radius: 2px; background: var(--kind); box-shadow: inset 0 0 0 1px #0003; }
 .mono { font-family: var(--font-mono); font-size: 0.92em; }
@@ -66,6 +68,11 @@ html, body { background: light-dark(#f4f1e9, #141513); }
 
 .panel :is(h2, h3, p) { margin: 0; overflow-wrap: anywhere; }
 .panel h2 { font-size: 15px; }
+.panel h3 { color: var(--muted-foreground); font-size: 11px; letter-spacing: 0.06em; text-transform: uppercase; }
+
+.details header { display: flex; align-items: center; justify-content: space-between; }
+.details h2 { font: 700 17px var(--font-mono); }
+.links { padding-top: 10px; border-top: 1px solid var(--border); }
 
 .lines { max-height: 560px; margin: 0; padding: 0; overflow-y: auto; list-style: none; font-size: 13px; }
 .lines li { display: flex; align-items: baseline; justify-content: space-between; gap: 8px; padding-block: 4px; }
@@ -74,11 +81,25 @@ html, body { background: light-dark(#f4f1e9, #141513); }
 #moves { max-height: 230px; }
 
 .piece-link { display: inline; overflow-wrap: anywhere; text-align: start; }
+.piece-link:hover { text-decoration: underline; }
 .piece-link .swatch { margin-right: 5px; }
 
 @media (width < 1200px) {
   .bench { grid-template: "overview" "cartridge" "sidebar" "sheets" / minmax(0, 1fr); }
   .sidebar { position: static; max-height: none; }
+
+  /* There's no room beside the board, so the details lie over the bottom of the window. */
+  .details {
+    position: fixed;
+    inset: auto 8px 8px auto;
+    z-index: 5;
+    width: min(374px, 100vw - 16px);
+    max-height: 42dvh;
+    overflow-y: auto;
+    box-shadow: 0 4px 24px #0006;
+  }
+
+  .page:has(.details) { padding-bottom: 45dvh; }
 }
 
 @media (width < 520px) {

@@ -4,7 +4,7 @@ import widgets/toasts
 import widgets/tooltips
 import ./commands
 import ./views/board { Board }
-import ./views/overview_panel { OverviewPanel }
+import ./views/sidebar { Sidebar }
 import ./views/status { Status }
 import ./views/summary { Summary }
 import ./views/toolbar { MainButtons, Toolbar }
@@ -18,7 +18,7 @@ view Page() {
     <main class="bench">
       <div class="overview"><Summary/><MainButtons/></div>
       <div class="cartridge"><Status/><Board/></div>
-      <aside class="sidebar"><OverviewPanel/></aside>
+      <Sidebar/>
     </main>
     <toasts.ToastList/>
     <tooltips.Tooltips/>

@@ -2,13 +2,15 @@
 import widgets/shortcuts { Command }
 import ./packing
 import ./project
+import ./selection
 
-type Action = pack | undo | redo
+type Action = pack | undo | redo | deselect
 
 const commands: List<Command<Action>> = [
   Command { id: :pack, label: "Pack", keys: "p" },
   Command { id: :undo, label: "Undo", keys: "mod+z" },
   Command { id: :redo, label: "Redo", keys: "mod+shift+z" },
+  Command { id: :deselect, label: "Close the details", keys: "escape" },
 ]
 
 var listener = shortcuts.Listener()
@@ -19,5 +21,6 @@ pub fn press(key: KeyEvent) {
     :pack => packing.repack(:fewest_switches)
     :undo => project.step_back()
     :redo => project.step_forward()
+    :deselect => selection.clear()
   }
 }

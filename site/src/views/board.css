@@ -88,21 +88,17 @@
 .block span { overflow: hidden; text-overflow: ellipsis; white-space: nowrap; }
 .block :global(svg) { flex: none; width: 10px; height: 10px; fill: currentColor; }
 
-.wires {
-  position: absolute;
-  inset: 0;
-  width: 100%;
-  height: 100%;
-  overflow: visible;
-  pointer-events: none;
-  filter: drop-shadow(0 1px 1px #000a);
-}
+.block:hover { filter: brightness(1.1); }
+.block[aria-pressed="true"] { outline: 2px solid white; outline-offset: -1px; font-weight: 700; }
+.block.faded { opacity: 0.42; }
+.bank.unseen { opacity: 0.45; }
+.bank:has([aria-pressed="true"]) { outline: 2px solid white; }
 
-.wire { stroke: var(--far); opacity: 0.9; animation: appear 0.3s 0.4s backwards; }
-.wire path { fill: none; stroke-linecap: round; vector-effect: non-scaling-stroke; }
-
-@keyframes appear { from { opacity: 0; } }
+.legend { display: flex; flex-wrap: wrap; justify-content: center; gap: 2px 16px; margin: 12px 0 0; padding: 0; font-size: 12px; }
+.legend li { display: flex; align-items: center; gap: 6px; margin: 0; }
+.strand { width: 18px; border-top: 3px solid var(--wire); }
+.strand.wire-reading { border-top-style: dotted; }
 
 @media (prefers-reduced-motion: reduce) {
-  .block, .wire { transition: none; animation: none; }
+  .block { transition: none; }
 }

@@ -1,0 +1,32 @@
+// A piece's reads and calls, in both directions.
+import ./layout { Layout }
+import ./piece { Id }
+
+pub table Relation | heading: Str {
+  reads            | "Reads"
+  read_by          | "Read by"
+  calls            | "Calls"
+  called_by        | "Called by"
+}
+
+// Only a call has a rate.
+pub data Link { relation: Relation, other: Id, rate: Int? = none }
+
+pub fn links_of(layout: Layout, id: Id) -> List<Link> {
+  piece = layout.pieces[id]
+  var links = piece.reads.map(other => Link { relation: :reads, other })
+  links.append(layout.readers_of(id).map(other => Link { relation: :read_by, other }))
+  for call in piece.calls {
+    links.push(Link { relation: :calls, other: call.callee, rate: call.rate })
+  }
+
+  for other, caller in layout.pieces {
+    for call in caller.calls {
+      if call.callee == id {
+        links.push(Link { relation: :called_by, other, rate: call.rate })
+      }
+    }
+  }
+
+  links
+}

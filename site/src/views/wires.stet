@@ -1,0 +1,73 @@
+// The wires over the board. They show every far call, or all the links of the selected piece.
+import ../project
+import ../rules/links { Link }
+import ../rules/piece { Id }
+import ../rules/switching { switches_per_call }
+import ../selection
+import ./geometry { Area, Grid, curve_between }
+
+// More than this would hide the banks of a large game.
+const most_wires = 60
+
+pub table WireKind | label: Str {
+  far              | "Call that switches"
+  near             | "Free call"
+  reading          | "Read"
+}
+
+data Wire { from: Id, to: Id, kind: WireKind, rate: Int = 0 }
+
+live wires: List<Wire> = if selection.piece_id is some(id) {
+  selection.links.map(link => wire_for(id, link))
+} else {
+  project.far_calls[..min(project.far_calls.size, most_wires)].map(call => Wire {
+    from: call.caller,
+    to: call.callee,
+    kind: :far,
+    rate: call.switches / switches_per_call,
+  })
+}
+
+fn wire_for(id: Id, link: Link) -> Wire {
+  (from, to) = if link.relation is :reads | :calls { (id, link.other) } else { (link.other, id) }
+  rate = link.rate else return Wire { from, to, kind: :reading }
+  is_far = project.far_calls.any(call => call.caller == from and call.callee == to)
+  Wire { from, to, kind: if is_far { :far } else { :near }, rate }
+}
+
+fn Wire.thickness(self) -> F64 {
+  if @kind == :reading { 2.0 } else { min(0.8 + F64(@rate).sqrt() / 5.0, 6.0) }
+}
+
+pub view Wires(grid: Grid) {
+  <svg
+    class="wires"
+    viewBox="0 0 {grid.width()} {grid.height()}"
+    preserveAspectRatio="none"
+    aria-hidden="true"
+  >
+    for index, wire in @wires key index { <WireLine grid={grid} wire={wire}/> }
+  </svg>
+}
+
+view WireLine(grid: Grid, wire: Wire) {
+  start = area_of(grid, wire.from) else return
+  end = area_of(grid, wire.to) else return
+  curve = curve_between(start, end)
+  (a, b) = (curve.from, curve.to)
+
+  // The key makes a wire that has moved fade in again, as its blocks land.
+  <g class="wire wire-{wire.kind.name}" key="{a.x} {a.y} {b.x} {b.y}">
+    <path
+      class="line"
+      d="M {a.x} {a.y} C {a.x + a.bend} {a.y} {b.x + b.bend} {b.y} {b.x} {b.y}"
+      stroke-width={wire.thickness()}
+    />
+    <path d="M {b.x} {b.y} h 0" stroke-width={wire.thickness() + 5.0}/>
+  </g>
+}
+
+fn area_of(grid: Grid, id: Id) -> Area? {
+  piece = try project.current.pieces.get(id)
+  grid.block(try piece.place(), piece.size)
+}
