@@ -5,9 +5,17 @@
 :root {
   --font-mono: ui-monospace, "SF Mono", "Cascadia Mono", Menlo, Consolas, "DejaVu Sans Mono", monospace;
   --far: #ff5d5d;
+  --far-text: #c22f35;
+  --desk: #f4f1e9;
+  --shelf: #fff3cf;
+  --shelf-edge: #e2b84d;
 }
 
-html, body { background: light-dark(#f4f1e9, #141513); }
+@media (prefers-color-scheme: dark) {
+  :root { --far-text: var(--far); --desk: #141513; --shelf: #2f2711; --shelf-edge: #7a6220; }
+}
+
+html, body { background: var(--desk); }
 
 .kind-code { --kind: #8fc1f7; }
 .kind-graphics { --kind: #f6b877; }
@@ -44,6 +52,21 @@ html, body { background: light-dark(#f4f1e9, #141513); }
 .standing { margin-bottom: 10px; }
 .standing p { margin: 0; }
 
+.unfinished {
+  display: grid;
+  grid-template-columns: minmax(0, 1fr) auto;
+  align-items: center;
+  gap: 2px 16px;
+  padding: 10px 16px;
+  border: 1px solid var(--shelf-edge);
+  border-radius: 12px;
+  background: var(--shelf);
+}
+
+.unfinished > p { font-weight: 600; }
+.unfinished > button { grid-area: 1 / 2 / 3; }
+#shelf { max-height: 130px; margin: 0; padding: 0; overflow-y: auto; list-style: none; font-size: 13px; }
+
 .sidebar {
   grid-area: sidebar;
   position: sticky;
@@ -72,6 +95,7 @@ html, body { background: light-dark(#f4f1e9, #141513); }
 
 .details header { display: flex; align-items: center; justify-content: space-between; }
 .details h2 { font: 700 17px var(--font-mono); }
+.resize { display: grid; grid-template-columns: minmax(0, 1fr) auto; gap: 6px; }
 .links { padding-top: 10px; border-top: 1px solid var(--border); }
 
 .lines { max-height: 560px; margin: 0; padding: 0; overflow-y: auto; list-style: none; font-size: 13px; }

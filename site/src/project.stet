@@ -5,8 +5,12 @@ import storage
 import extra/undo
 import ./example
 import ./rules/bank_map { map_banks }
+import ./rules/edits
 import ./rules/layout { Layout }
+import ./rules/piece { Id, Piece }
 import ./rules/switching
+import ./words/entries { Mistake }
+import ./words/faults { explain }
 
 data Stored { layout: Layout }
 Stored is Json
@@ -39,4 +43,17 @@ pub fn step_back() {
 pub fn step_forward() {
   var later = copy @current
   if @history.redo(edit later) { @store.set(Stored { layout: later }) }
+}
+
+// Adds a piece, or replaces the one that has this id.
+pub fn put(id: Id, piece: Piece) fails Mistake {
+  next = edits.with_piece(@current, id, piece) catch fault {
+    fail Mistake { message: explain(fault) }
+  }
+
+  change_to(next)
+}
+
+pub fn remove(id: Id) {
+  change_to(edits.without_piece(@current, id) catch _ { panic("a removal breaks no rule") })
 }

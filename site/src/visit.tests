@@ -42,3 +42,16 @@ pub fn pack_with(tab: BrowserTab, button: Str) {
   tab.click(button)
   expect becomes_true(60s, () => not status(tab).starts_with("Trying"))
 }
+
+pub fn select(tab: BrowserTab, name: Str) { tab.click(css(".block[data-piece={name}]")) }
+
+// Where the selected piece is.
+pub fn whereabouts(tab: BrowserTab) -> Text { tab.texts(css("#facts p"))[1] }
+
+pub fn problem(tab: BrowserTab) -> Text { tab.texts(css(".problem")).join("") }
+
+pub fn resize(tab: BrowserTab, name: Str, size: Str) {
+  select(tab, name)
+  tab.type("New size", size)
+  tab.click("Resize")
+}

@@ -5,11 +5,12 @@ import ../rules/piece { Id, Piece }
 import ../selection
 import ../words/numbers { bytes_text, range_text }
 import ./piece_link { PieceLink }
+import ./piece_tools { PieceButtons, ResizeForm }
 import ./sidebar { Details }
 
 pub view PiecePanel(id: Id, piece: Piece) {
   <Details title={piece.name}>
-    <div id="facts" data-id={id}>
+    <div id="facts">
       <p>
         <span class="swatch kind-{piece.kind.name}"></span>
         " {piece.kind.label}, {bytes_text(piece.size)}"
@@ -17,6 +18,8 @@ pub view PiecePanel(id: Id, piece: Piece) {
       </p>
       <p>{whereabouts(piece)}</p>
     </div>
+    <ResizeForm key={piece.size} id={id} piece={piece}/>
+    <PieceButtons id={id} piece={piece}/>
     for relation in Relation.all {
       <Links relation={relation} links={selection.links.filter(link => link.relation == relation)}/>
     }
