@@ -108,6 +108,11 @@ html, body { background: var(--desk); }
 .piece-link:hover { text-decoration: underline; }
 .piece-link .swatch { margin-right: 5px; }
 
+dialog { width: min(34rem, 100vw - 20px); }
+.pair { display: grid; grid-template-columns: repeat(2, minmax(0, 1fr)); gap: 12px; }
+.picker { display: grid; gap: 6px; }
+.rate { display: grid; grid-template-columns: minmax(0, 1fr) 6rem auto; align-items: center; gap: 8px; margin-top: -8px; font-weight: 400; }
+
 @media (width < 1200px) {
   .bench { grid-template: "overview" "cartridge" "sidebar" "sheets" / minmax(0, 1fr); }
   .sidebar { position: static; max-height: none; }

@@ -4,6 +4,7 @@ import widgets/toasts
 import widgets/tooltips
 import ./commands
 import ./views/board { Board }
+import ./views/dialogs { Dialogs }
 import ./views/sidebar { Sidebar }
 import ./views/status { Status }
 import ./views/summary { Summary }
@@ -20,6 +21,7 @@ view Page() {
       <div class="cartridge"><Status/><Board/></div>
       <Sidebar/>
     </main>
+    <Dialogs/>
     <toasts.ToastList/>
     <tooltips.Tooltips/>
   </div>

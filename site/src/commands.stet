@@ -3,11 +3,13 @@ import widgets/shortcuts { Command }
 import ./packing
 import ./project
 import ./selection
+import ./views/dialogs
 
-type Action = pack | undo | redo | deselect
+type Action = pack | add | undo | redo | deselect
 
 const commands: List<Command<Action>> = [
   Command { id: :pack, label: "Pack", keys: "p" },
+  Command { id: :add, label: "Add a piece", keys: "n" },
   Command { id: :undo, label: "Undo", keys: "mod+z" },
   Command { id: :redo, label: "Redo", keys: "mod+shift+z" },
   Command { id: :deselect, label: "Close the details", keys: "escape" },
@@ -19,6 +21,7 @@ pub fn press(key: KeyEvent) {
   chosen = @listener.press(key, commands) else return
   match chosen {
     :pack => packing.repack(:fewest_switches)
+    :add => dialogs.open(:new_piece)
     :undo => project.step_back()
     :redo => project.step_forward()
     :deselect => selection.clear()

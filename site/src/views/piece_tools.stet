@@ -4,6 +4,7 @@ import widgets/toasts
 import ../project
 import ../rules/piece { Id, Piece, Spot }
 import ../words/entries
+import ./dialogs
 import ./problem { Problem }
 
 pub view PieceButtons(id: Id, piece: Piece) {
@@ -29,6 +30,9 @@ pub view PieceButtons(id: Id, piece: Piece) {
         }
       </button>
     }
+    <button class="small" on.click={dialogs.open(:piece(id))}>
+      <Icon name={icons.pencil}/>"Edit"
+    </button>
     <button class="small" on.click={delete()}><Icon name={icons.trash}/>"Delete"</button>
   </div>
 }

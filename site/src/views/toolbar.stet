@@ -2,6 +2,7 @@
 import icons { Icon }
 import ../packing
 import ../project
+import ./dialogs
 
 pub view Toolbar() {
   <div class="tools">
@@ -28,6 +29,13 @@ pub view Toolbar() {
 
 pub view MainButtons() {
   <div class="tools">
+    <button
+      data-tip="List another piece of the game"
+      data-tip-keys="N"
+      on.click={dialogs.open(:new_piece)}
+    >
+      <Icon name={icons.plus}/>"Add piece"
+    </button>
     <button
       class="primary pack"
       data-tip="Move anything that isn't pinned, to save switches"

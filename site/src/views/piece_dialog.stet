@@ -1,0 +1,120 @@
+// The form that adds a piece, or edits the one with this id.
+import widgets/combobox { MultiSelect, Option }
+import ../project
+import ../rules/edits { unused_id }
+import ../rules/piece { Id, Kind, Piece, alignments }
+import ../selection
+import ../words/entries { Mistake }
+import ../words/piece_entry { PieceEntry }
+import ./dialogs { FormDialog }
+
+pub view PieceDialog(id: Id?) {
+  var at_opening = entry_for(id)
+  var entry = entry_for(id)
+  var problem: Text? = none
+
+  fn save() {
+    if entry_for(id) != @at_opening {
+      fail Mistake { message: "This piece was changed in another tab. Cancel, and edit it again." }
+    }
+
+    saved_id = id else unused_id(project.current)
+    project.put(saved_id, @entry.to_piece(find(id)?.spot else :waiting(none)))
+    selection.choose(:piece(saved_id))
+    dialogs.close()
+  }
+
+  <FormDialog
+    title={if id is none { "New piece" } else { "Edit piece" }}
+    problem={@problem}
+    on.save={save() catch e { @problem = e.message }}
+  >
+    <Basics entry={edit @entry}/>
+    if @entry.kind == :code { <LinkFields id={id} entry={edit @entry}/> }
+  </FormDialog>
+}
+
+fn find(id: Id?) -> Piece? { project.current.pieces.get(try id) }
+
+fn entry_for(id: Id?) -> PieceEntry {
+  find(id).map(piece => PieceEntry.of(piece)) else PieceEntry {}
+}
+
+fn name_of(id: Id) -> Text { find(id).map(piece => "{piece.name}") else "(deleted)" }
+
+view Basics(edit entry: PieceEntry) {
+  <div class="pair">
+    <label>
+      "Name" <input autofocus autocomplete="off" spellcheck="false" value={edit @entry.name}/>
+    </label>
+    <label>
+      "Kind"
+      <select value={edit @entry.kind}>
+        for kind in Kind.all { <option value={kind.name}>{kind.label}</option> }
+      </select>
+    </label>
+    <label>
+      "Size in bytes"
+      <input autocomplete="off" placeholder="1200, $4B0 or 2K" value={edit @entry.size}/>
+    </label>
+    <label>
+      "Alignment"
+      <select value={edit @entry.alignment}>
+        for alignment in alignments { <option value="{alignment}">"{alignment}"</option> }
+      </select>
+    </label>
+  </div>
+  <label>
+    "Pinned at"
+    <input aria-label="Pinned at" autocomplete="off" value={edit @entry.pin}/>
+    <small>
+      "A bank and an address, such as 3:$2000. Leave it blank to let the packer choose."
+    </small>
+  </label>
+}
+
+view LinkFields(id: Id?, edit entry: PieceEntry) {
+  <PiecePicker
+    label="Reads"
+    offered={project.current.ids_where(piece => not piece.is_code()).filter(other => other != id)}
+    chosen={@entry.reads}
+    on.change={@entry.reads = value}
+  />
+  <PiecePicker
+    label="Calls"
+    offered={project.current.ids_where(piece => piece.is_code()).filter(other => other != id)}
+    chosen={@entry.calls.map(call => call.callee)}
+    on.change={@entry.set_callees(value)}
+  />
+  for index, call in @entry.calls {
+    <label class="rate">
+      <span>{name_of(call.callee)}</span>
+      <input
+        aria-label="Calls a second to {name_of(call.callee)}"
+        inputmode="numeric"
+        value={edit @entry.calls[index].rate}
+      />
+      <span class="muted">"calls a second"</span>
+    </label>
+  }
+}
+
+view PiecePicker(label: Literal, offered: List<Id>, chosen: List<Id>, on.change: List<Id>) {
+  var search = ""
+  live matches =
+    offered.filter(id => name_of(id).lower_ascii().contains(@search.trim().lower_ascii()))
+
+  <div class="picker">
+    <label for={label}>{label}</label>
+    <MultiSelect
+      id={label}
+      placeholder="Find a piece…"
+      chosen={chosen.map(option_for)}
+      options={@matches.map(option_for)}
+      on.search={@search = value}
+      on.change={on.change(value.filter_map(option => option.value.to_int()))}
+    />
+  </div>
+}
+
+fn option_for(id: Id) -> Option { Option { value: "{id}", label: name_of(id) } }

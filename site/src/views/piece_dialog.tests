@@ -1,0 +1,92 @@
+import test_tabs { BrowserTab, css, open_tab, role }
+import ../visit { figures, open_game, pack_with, problem, select, whereabouts }
+
+with test_tabs
+
+fn pick(tab: BrowserTab, field: Str, name: Str) {
+  tab.type(role(:field, field), name)
+  tab.click(role(:option, name))
+}
+
+fn edit_piece(tab: BrowserTab, name: Str) {
+  select(tab, name)
+  tab.click("Edit")
+}
+
+test "new code waits, and is then placed with the data that it reads" {
+  tab = open_game()
+  tab.click("Add piece")
+  tab.type("Name", "player")
+  tab.type("Size in bytes", "$40")
+  tab.type("Alignment", "64")
+  pick(tab, "Reads", "song")
+  pick(tab, "Calls", "hero")
+  tab.type("Calls a second to hero", "4")
+  pick(tab, "Calls", "boot")
+  tab.click("Save")
+  expect whereabouts(tab) == "Waiting for a place"
+
+  pack_with(tab, "Fit in")
+  expect whereabouts(tab) == "In bank 2 at $0540–$057F"
+  expect figures(tab)[..2] == ["150", "2,276"]
+}
+
+test "a form that's refused says why, and keeps what was typed" {
+  (field, typed, reason) = each(
+    ("Name", "my hero", "A name is letters, digits and _, and doesn't begin with a digit."),
+    ("Name", "song", "There's already a piece named song."),
+    ("Pinned at", "$400", "A place is a bank and an address, such as 3:$2000."),
+    ("Pinned at", "4:$400", "hero (pinned at 4:$0400) would be past the last bank, which is 3."),
+    (
+      "Pinned at",
+      "3:0",
+      "hero (pinned at 3:$0000) would be outside its bank, which covers $0400–$07FF.",
+    ),
+    (
+      "Pinned at",
+      "3:$700",
+      "hero (pinned at 3:$0700) would run 144 bytes past the end of its bank.",
+    ),
+    ("Calls a second to boot", "", "A call happens from 1 to 1,000,000 times a second."),
+    ("Kind", "music", "boot calls hero, so that has to be code."),
+  )
+  tab = open_game()
+  edit_piece(tab, "hero")
+  tab.type(field, typed)
+  tab.click("Save")
+  expect problem(tab) == reason and tab.value(field) == typed
+  tab.click("Cancel")
+  expect tab.is_disabled("Undo")
+}
+
+test "a pin can be typed in, and cleared again" {
+  tab = open_game()
+  edit_piece(tab, "song")
+  tab.type("Pinned at", "2:$0500")
+  tab.click("Save")
+  expect whereabouts(tab) == "Pinned in bank 2 at $0500–$068F"
+  expect tab.texts(css("#shelf li")) == ["physics needs 300 bytes."]
+  tab.click("Edit")
+  tab.type("Pinned at", "")
+  tab.click("Save")
+  expect whereabouts(tab) == "In bank 2 at $0500–$068F"
+}
+
+test "a form that's left is forgotten, and one that's saved untouched changes nothing" {
+  tab = open_game()
+  edit_piece(tab, "hero")
+  tab.type("Name", "villain")
+  tab.press("escape")
+  tab.click("Edit")
+  tab.click("Save")
+  expect tab.count(css("dialog")) == 0 and tab.is_disabled("Undo")
+}
+
+test "an open form can't take out a pin that another tab has put in" {
+  (first, second) = (open_game(), open_tab("/"))
+  edit_piece(first, "song")
+  select(second, "song")
+  second.click("Pin here")
+  first.click("Save")
+  expect problem(first).starts_with("This piece was changed in another tab.")
+}
