@@ -4,15 +4,16 @@ import ./packing
 import ./project
 import ./selection
 import ./views/dialogs
+import ./views/dropping
 
-type Action = pack | add | undo | redo | deselect
+type Action = pack | add | undo | redo | back_out
 
 const commands: List<Command<Action>> = [
   Command { id: :pack, label: "Pack", keys: "p" },
   Command { id: :add, label: "Add a piece", keys: "n" },
   Command { id: :undo, label: "Undo", keys: "mod+z" },
   Command { id: :redo, label: "Redo", keys: "mod+shift+z" },
-  Command { id: :deselect, label: "Close the details", keys: "escape" },
+  Command { id: :back_out, label: "Stop dragging, or close the details", keys: "escape" },
 ]
 
 var listener = shortcuts.Listener()
@@ -24,6 +25,6 @@ pub fn press(key: KeyEvent) {
     :add => dialogs.open(:new_piece)
     :undo => project.step_back()
     :redo => project.step_forward()
-    :deselect => selection.clear()
+    :back_out => if dropping.is_dragging { dropping.cancel() } else { selection.clear() }
   }
 }

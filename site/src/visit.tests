@@ -43,7 +43,10 @@ pub fn pack_with(tab: BrowserTab, button: Str) {
   expect becomes_true(60s, () => not status(tab).starts_with("Trying"))
 }
 
-pub fn select(tab: BrowserTab, name: Str) { tab.click(css(".block[data-piece={name}]")) }
+// This uses the keyboard, since a click may begin a drag, which only a real browser can follow.
+pub fn select(tab: BrowserTab, name: Str) {
+  tab.press_in(css(".block[data-piece={name}]"), "enter")
+}
 
 // Where the selected piece is.
 pub fn whereabouts(tab: BrowserTab) -> Text { tab.texts(css("#facts p"))[1] }

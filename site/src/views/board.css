@@ -88,6 +88,7 @@
 .block span { overflow: hidden; text-overflow: ellipsis; white-space: nowrap; }
 .block :global(svg) { flex: none; width: 10px; height: 10px; fill: currentColor; }
 
+.block.loose { cursor: grab; }
 .block:hover { filter: brightness(1.1); }
 .block[aria-pressed="true"] { outline: 2px solid white; outline-offset: -1px; font-weight: 700; }
 .block.faded { opacity: 0.42; }

@@ -7,6 +7,7 @@ import ../rules/cartridge { Place }
 import ../rules/piece { Id, Kind, Piece }
 import ../selection
 import ../words/numbers { bytes_text, range_text }
+import ./dropping { Landing }
 import ./geometry { Grid, label_height, memory_height }
 import ./wires { WireKind, Wires }
 
@@ -22,16 +23,22 @@ task follow_window {
   }
 }
 
-live grid = Grid.of(project.current.cartridge, @window_width)
+pub live grid = Grid.of(project.current.cartridge, @window_width)
 
 pub view Board() {
   <section class="board" aria-label="Banks">
-    <div id="banks" class="banks" style.height="{@grid.height()}px">
+    <div
+      id="banks"
+      class="banks"
+      on.touchmove={if dropping.is_dragging { event.prevent_default() }}
+      style.height="{@grid.height()}px"
+    >
       for map in project.banks { <Chip map={map}/> }
       for id, piece in project.current.pieces {
         if piece.place() is some(place) { <Block id={id} piece={piece} place={place}/> }
       }
       <Wires grid={@grid}/>
+      <Landing/>
     </div>
     <Legend/>
   </section>
@@ -77,6 +84,7 @@ view Block(id: Id, piece: Piece, place: Place) {
     class="plain block kind-{piece.kind.name}"
     aria-label="{piece.name} in bank {place.bank}"
     aria-pressed={selection.piece_id == id}
+    class.loose={not piece.is_pinned()}
     class.faded={selection.is_unrelated(id)}
     data-piece={piece.name}
     data-tip="{piece.name} · {range_text(place.address, piece.size)} · {bytes_text(piece.size)}"
@@ -85,6 +93,7 @@ view Block(id: Id, piece: Piece, place: Place) {
     style.top="{@area.y}px"
     style.height="{@area.height}px"
     on.click={selection.choose(:piece(id))}
+    on.pointerdown={dropping.press(id, event)}
   >
     if @area.height >= least_labeled_height {
       if piece.is_pinned() { <Icon name={icons.pin}/> }

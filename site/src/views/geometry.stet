@@ -52,6 +52,19 @@ pub fn Grid.block(self, place: Place, size: Int) -> Area {
   }
 }
 
+pub fn Grid.bank_at(self, x: F64, y: F64) -> Bank? {
+  if not (0.0 <= x < @width() and 0.0 <= y < @height()) { return none }
+  (column, row) = (try (x / column_width).floor().to_int(), try (y / row_height).floor().to_int())
+  bank = row * @columns + column
+  if bank < @cartridge.bank_count { bank } else { none }
+}
+
+// How far into a bank a height on the board is. It may be before its start, or past its end.
+pub fn Grid.offset_at(self, bank: Bank, y: F64) -> Int {
+  size = @cartridge.bank_size
+  ((y - @chip(bank).y - label_height) / @pixels(1)).to_int_clamped(-size, 2 * size)
+}
+
 fn Grid.pixels(self, bytes: Int) -> F64 { F64(bytes) * memory_height / F64(@cartridge.bank_size) }
 
 // A curve from the side of one block to the side of another. `bend` is how far it goes out sideways

@@ -1,0 +1,49 @@
+import test_tabs { BrowserTab, css, wait }
+import ../visit { figures, open_game, whereabouts }
+
+with test_tabs
+
+// Picks a piece up 10 pixels below its top, and holds it `y` pixels down a bank's memory.
+fn hold_over(name: Str, bank: Int, y: F64) -> BrowserTab {
+  tab = open_game()
+  tab.resize(1400, 900)
+  tab.point_at(css("[data-piece={name}]"), 20, 10)
+  tab.pointer_down()
+  for x in [20.0, 30.0] { tab.point_at(css("[data-bank='{bank}'] .memory"), x, y) }
+  wait(100ms)
+  tab
+}
+
+test "a dragged piece shows what it would save, and is pinned where it's dropped" {
+  set_time_limit(120s)
+  tab = hold_over("song", 3, 125)
+  expect tab.texts(css(".landing")) == ["3:$0500 142 switches"]
+  tab.pointer_up()
+  expect whereabouts(tab) == "Pinned in bank 3 at $0500–$068F"
+  expect tab.count(css(".landing")) == 0
+}
+
+test "a drop lifts the pieces that it said it would" {
+  set_time_limit(120s)
+  tab = hold_over("cave_map", 2, 12)
+  expect tab.texts(css(".landing")) == ["2:$0400 lifts 2 pieces"]
+  tab.pointer_up()
+  expect tab.texts(css("#shelf .piece-link")) == ["physics", "cave"]
+}
+
+test "nothing can be dropped on a pin, and a pin can't be dragged" {
+  set_time_limit(120s)
+  (name, bank, reason) = each(("song", 0, "would overlap"), ("font", 3, "font is pinned."))
+  tab = hold_over(name, bank, 150)
+  tab.pointer_up()
+  expect tab.has_text(css(".toast"), reason) and tab.is_disabled("Undo")
+}
+
+test "Escape, or letting go off the board, leaves the piece where it was" {
+  set_time_limit(120s)
+  tab = hold_over("song", 3, 125)
+  if each(true, false) { tab.press("escape") } else { tab.point_at(css("h1"), 5, 5) }
+  wait(100ms)
+  tab.pointer_up()
+  expect tab.count(css(".landing")) == 0 and figures(tab)[3] == "1,024"
+}
