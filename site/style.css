@@ -45,6 +45,7 @@ html, body { background: var(--desk); }
 
 .overview { grid-area: overview; display: flex; flex-wrap: wrap; align-items: center; justify-content: space-between; gap: 12px; }
 .cartridge { grid-area: cartridge; }
+.sheets { grid-area: sheets; --code-max-height: 70vh; }
 
 .tools { display: flex; flex-wrap: wrap; align-items: center; gap: 6px; }
 .pack { padding-inline: 26px; }

@@ -5,6 +5,7 @@ import widgets/tooltips
 import ./commands
 import ./views/board { Board }
 import ./views/dialogs { Dialogs }
+import ./views/sheets { Sheets }
 import ./views/sidebar { Sidebar }
 import ./views/status { Status }
 import ./views/summary { Summary }
@@ -20,6 +21,7 @@ view Page() {
       <div class="overview"><Summary/><MainButtons/></div>
       <div class="cartridge"><Status/><Board/></div>
       <Sidebar/>
+      <Sheets/>
     </main>
     <Dialogs/>
     <toasts.ToastList/>

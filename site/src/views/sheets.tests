@@ -1,0 +1,39 @@
+import test_tabs { css }
+import ../visit { open_game, pack_with, resize }
+
+with test_tabs
+
+test "the list has each piece's size and place, and marks those that wait" {
+  tab = open_game()
+  resize(tab, "song", "900")
+  expect tab.texts(css("tbody td:nth-child(3)"))
+    == ["100", "512", "400", "300", "200", "300", "900"]
+  expect tab.texts(css("tbody tr:nth-child(3) > *"))
+    == ["hero", "Code", "400", "1", "1", "$0400", "Placed", "font"]
+  expect tab.texts(css("tbody td:nth-child(7)"))
+    == ["Pinned", "Pinned", "Placed", "Placed", "Placed", "Placed", "Waiting"]
+}
+
+test "the table is held back while a piece waits, and can be copied once it's placed" {
+  tab = open_game()
+  tab.click("Placement table")
+  resize(tab, "song", "900")
+  expect tab.is_visible("There's no table until every piece has a place.")
+
+  pack_with(tab, "Fit in")
+  tab.click("CSV")
+  tab.click("Copy code")
+  expect tab.copied() == """
+    name,kind,bank,start,end,size,rom_offset,pinned
+    boot,code,0,0x0000,0x0063,100,0x000000,yes
+    font,graphics,0,0x0100,0x02FF,512,0x000100,yes
+    hero,code,1,0x0400,0x058F,400,0x000400,no
+    cave,code,1,0x0590,0x0657,200,0x000590,no
+    cave_map,level,1,0x0658,0x0783,300,0x000658,no
+    physics,code,2,0x0400,0x052B,300,0x000800,no
+    song,music,3,0x0400,0x0783,900,0x000C00,no
+
+    """
+  tab.click("Download")
+  expect tab.downloads().map(file => file.name) == ["placement.csv"]
+}
