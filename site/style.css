@@ -110,6 +110,7 @@ html, body { background: var(--desk); }
 .piece-link .swatch { margin-right: 5px; }
 
 dialog { width: min(34rem, 100vw - 20px); }
+dialog:has(textarea) { width: min(46rem, 100vw - 20px); --code-max-height: 50vh; --code-min-height: 30vh; }
 .pair { display: grid; grid-template-columns: repeat(2, minmax(0, 1fr)); gap: 12px; }
 .picker { display: grid; gap: 6px; }
 .rate { display: grid; grid-template-columns: minmax(0, 1fr) 6rem auto; align-items: center; gap: 8px; margin-top: -8px; font-weight: 400; }

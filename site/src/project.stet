@@ -5,6 +5,7 @@ import storage
 import extra/undo
 import ./example
 import ./rules/bank_map { map_banks }
+import ./rules/cartridge { Cartridge }
 import ./rules/edits
 import ./rules/layout { Layout }
 import ./rules/piece { Id, Piece }
@@ -56,4 +57,12 @@ pub fn put(id: Id, piece: Piece) fails Mistake {
 
 pub fn remove(id: Id) {
   change_to(edits.without_piece(@current, id) catch _ { panic("a removal breaks no rule") })
+}
+
+pub fn set_cartridge(cartridge: Cartridge) fails Mistake {
+  next = edits.with_cartridge(@current, cartridge) catch fault {
+    fail Mistake { message: explain(fault) }
+  }
+
+  change_to(next)
 }

@@ -1,10 +1,12 @@
 // The dialog that's open, if any.
 import widgets/dialog
 import ../rules/piece { Id }
+import ./cartridge_dialog { CartridgeDialog }
 import ./piece_dialog { PieceDialog }
 import ./problem { Problem }
+import ./text_dialog { TextDialog }
 
-pub type Subject = new_piece | piece(Id)
+pub type Subject = new_piece | piece(Id) | cartridge | text
 
 var subject: Subject? = none
 
@@ -16,8 +18,11 @@ pub view Dialogs() {
   match @subject {
     some(:new_piece) => <PieceDialog id={none}/>
     some(:piece(id)) => <PieceDialog id={id}/>
+    some(:cartridge) => <CartridgeDialog/>
+    some(:text) => <TextDialog/>
     none => {}
   }
+  <dialog.ConfirmDialog/>
 }
 
 // A click outside doesn't close it, so that a stray one can't lose what's been typed.

@@ -1,4 +1,4 @@
-// What the sidebar shows when nothing is selected.
+// The sidebar's lists of what the last packing moved, and of the calls that switch banks.
 import ../packer/report { Report }
 import ../packing
 import ../project

@@ -11,9 +11,8 @@ pub view Sidebar() {
       <PiecePanel key={id} id={id} piece={project.current.pieces[id]}/>
     } else if selection.bank is some(bank) {
       <BankPanel map={project.banks[bank]}/>
-    } else {
-      <OverviewPanel/>
     }
+    <OverviewPanel/>
   </aside>
 }
 

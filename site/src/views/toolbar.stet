@@ -1,11 +1,22 @@
 // The buttons that act on the whole project.
 import icons { Icon }
+import widgets/dialog
+import widgets/menus
+import ../example
 import ../packing
 import ../project
+import ../rules/layout { Layout }
+import ../selection
 import ./dialogs
 
 pub view Toolbar() {
+  live hardware = project.current.cartridge
+
   <div class="tools">
+    <button class="ghost" data-tip="Change the cartridge" on.click={dialogs.open(:cartridge)}>
+      <Icon name={icons.cpu}/>"{@hardware.bank_count} × {@hardware.bank_size / 1024}K banks"
+    </button>
+    <ProjectMenu/>
     <button
       class="ghost icon"
       aria-label="Undo"
@@ -47,4 +58,29 @@ pub view MainButtons() {
       <Icon name={icons.boxes}/>"Pack"
     </button>
   </div>
+}
+
+view ProjectMenu() {
+  <menus.Menu class="ghost">
+    view label() { "Project" <Icon name={icons.chevron_down}/> }
+    <menus.MenuItem on.click={dialogs.open(:text)}>"Edit, open or save as text…"</menus.MenuItem>
+    <menus.MenuItem on.click={start_over(Layout.empty(project.current.cartridge))}>
+      "Start an empty game"
+    </menus.MenuItem>
+    <menus.MenuItem on.click={start_over(example.game())}>"Load the example game"</menus.MenuItem>
+  </menus.Menu>
+}
+
+action start_over(next: Layout) {
+  skip if running
+
+  has_work = not project.current.pieces.is_empty() and project.current != example.game()
+  detail = "Undo can bring it back until you leave the page."
+  if has_work
+      and not await dialog.confirm("Replace this project?", detail: detail, accept: "Replace") {
+    return
+  }
+
+  project.change_to(next)
+  selection.clear()
 }

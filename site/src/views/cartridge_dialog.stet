@@ -1,0 +1,46 @@
+// The form for the number and size of the banks.
+import ../project
+import ../rules/cartridge { Cartridge, bank_sizes }
+import ../words/entries
+import ../words/numbers { counted, range_text }
+import ./dialogs { FormDialog }
+
+pub view CartridgeDialog() {
+  var count = "{project.current.cartridge.bank_count}"
+  var size = "{project.current.cartridge.bank_size}"
+  var fixed = "{project.current.cartridge.fixed_count}"
+  var problem: Text? = none
+  live preview = describe(entries.hardware(@count, @size, @fixed)) catch e { e.message }
+
+  fn save() {
+    project.set_cartridge(entries.hardware(@count, @size, @fixed))
+    dialogs.close()
+  }
+
+  <FormDialog
+    title="The cartridge"
+    problem={@problem}
+    on.save={save() catch e { @problem = e.message }}
+  >
+    <div class="pair">
+      <label>"Number of banks" <input inputmode="numeric" value={edit @count}/></label>
+      <label>"How many are fixed" <input inputmode="numeric" value={edit @fixed}/></label>
+    </div>
+    <label>
+      "Bank size"
+      <select value={edit @size}>
+        for choice in bank_sizes { <option value="{choice}">"{choice / 1024}K"</option> }
+      </select>
+    </label>
+    <p id="memory-map" class="muted">{@preview}</p>
+  </FormDialog>
+}
+
+fn describe(hardware: Cartridge) -> Text {
+  window = hardware.start(hardware.fixed_count)
+  switchable =
+    counted(hardware.bank_count - hardware.fixed_count, "switchable bank", "switchable banks")
+  var text = "{(hardware.capacity() / 1024).with_commas()}K in all, with {switchable} at {range_text(window, hardware.bank_size)}."
+  if window > 0 { text.add(" {range_text(0, window)} is always visible.") }
+  text
+}

@@ -1,0 +1,71 @@
+// The whole project as text, to edit, paste, open or download.
+import browser
+import icons { Icon }
+import uploads
+import extra/code_view { CodeField, Mark }
+import ../project
+import ../selection
+import ../words/project_text { Unreadable }
+import ./dialogs { FormDialog }
+
+pub view TextDialog() {
+  var last_seen = project.current
+  var text = project_text.write(project.current)
+  var problem: Unreadable? = none
+
+  fn save() {
+    next = project_text.read(@text)
+    if project.current != @last_seen {
+      @last_seen = project.current
+      fail Unreadable {
+        message: "The project has changed since this opened. Save again to replace it.",
+      }
+    }
+
+    project.change_to(next)
+    selection.clear()
+    dialogs.close()
+  }
+
+  action open_file(file: File) {
+    restart if running
+
+    if await Files.read_text(file) is some(contents) {
+      (@text, @problem) = (contents, none)
+    } else {
+      @problem = Unreadable { message: "That file isn't text." }
+    }
+  }
+
+  <FormDialog
+    title="The project as text"
+    problem={@problem.map(describe)}
+    on.save={save() catch e { @problem = e }}
+  >
+    <p class="muted">
+      "Each piece has a kind, a name and a size, and code lists its reads and its calls a second below it. New pieces need no address."
+    </p>
+    <CodeField
+      aria-label="Project text"
+      value={edit @text}
+      marks={marks_for(@problem?.line, @text)}
+    />
+    <div class="tools">
+      <uploads.FileButton multiple={false} on.files={for file in value { open_file(file) }}>
+        <Icon name={icons.folder_open}/>"Open a file"
+      </uploads.FileButton>
+      <button type="button" on.click={Files.download(File([@text], "cartridge.txt"))}>
+        <Icon name={icons.download}/>"Download this text"
+      </button>
+    </div>
+  </FormDialog>
+}
+
+fn describe(problem: Unreadable) -> Text {
+  if problem.line is some(line) { "Line {line}: {problem.message}" } else { problem.message }
+}
+
+fn marks_for(bad_line: Size?, text: Str) -> List<Mark> {
+  line = bad_line else return []
+  [Mark { line, start: 0, end: text.lines().get(line - 1)?.size else 0 }]
+}
