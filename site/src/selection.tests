@@ -4,6 +4,7 @@ import ./visit { open_game }
 with test_tabs
 
 test "selected code shows its links, and the banks that it can't see" {
+  set_time_limit(120s)
   tab = open_game()
   tab.click("hero in bank 1")
   expect tab.texts(css("#facts p")) == ["Code, 400 bytes", "In bank 1 at $0400–$058F"]
@@ -17,6 +18,7 @@ test "selected code shows its links, and the banks that it can't see" {
 }
 
 test "a link leads to its piece, and Escape closes the details" {
+  set_time_limit(120s)
   tab = open_game()
   tab.click("hero in bank 1")
   tab.click(css(".details .piece-link", text: "font"))

@@ -9,7 +9,8 @@ import ./puzzle { Puzzle }
 // could. `fit` is forgotten whenever the members change.
 data Load { members: List<Int> = [], used: Int = 0, padded: Int = 0, fit: Fit? = none }
 
-pub type Draft { pub readonly banks: List<Int?>, loads: List<Load> }
+// `work` is a rough count of the steps that have gone into it, by which the search paces itself.
+pub type Draft { pub readonly banks: List<Int?>, loads: List<Load>, pub work: Int = 0 }
 
 // Starts with each piece where the layout has it.
 pub fn Draft.of(puzzle: Puzzle) -> Draft {
@@ -57,17 +58,18 @@ fn Load.count(edit self, puzzle: Puzzle, at: Int, sign: Int) {
   @fit = none
 }
 
-pub fn Draft.has_room(self, puzzle: Puzzle, newcomers: [Int], bank: Int) -> Bool {
+pub fn Draft.has_room(edit self, puzzle: Puzzle, newcomers: [Int], bank: Int) -> Bool {
   load = @loads[bank]
   var totals = Load { used: load.used, padded: load.padded }
   for at in newcomers { totals.count(puzzle, at, 1) }
 
   if totals.used > puzzle.cartridge.bank_size { return false }
   totals.padded <= puzzle.open_runs[bank]
-    or fit_in(puzzle, load.members + newcomers, bank) is not none
+    or fit_in(puzzle, load.members + newcomers, bank, edit @work) is not none
 }
 
-fn fit_in(puzzle: Puzzle, members: [Int], bank: Int) -> Fit? {
+fn fit_in(puzzle: Puzzle, members: [Int], bank: Int, edit work: Int) -> Fit? {
+  work += members.size * (30 + members.size / 8)
   items = members.map(at => puzzle.nodes[at].item_in(bank))
   fitting.fit(items, puzzle.cartridge.start(bank), puzzle.cartridge.end(bank))
 }
@@ -77,7 +79,7 @@ fn fit_in(puzzle: Puzzle, members: [Int], bank: Int) -> Fit? {
 pub fn Draft.find_addresses(edit self, puzzle: Puzzle) -> Int? {
   var kept = 0
   for bank, edit load in @loads {
-    if load.fit is none { load.fit = fit_in(puzzle, load.members, bank) }
+    if load.fit is none { load.fit = fit_in(puzzle, load.members, bank, edit @work) }
     kept += try load.fit?.kept
   }
 

@@ -30,7 +30,7 @@ fn Item.padding(self) -> Int { align_up(@size, @alignment) - @size }
 // Puts each item in the lowest gap that takes it.
 fn fill(take strip: Strip, items: [Item], order: [Int]) -> Fit? {
   for at in order {
-    _ = strip.put(at, items[at], try strip.best_address(items[at]), is_firm: true)
+    _ = strip.put(at, items[at], try strip.first_gap(items[at]), is_firm: true)
   }
 
   strip.to_fit(items)
@@ -83,12 +83,26 @@ fn Strip.is_free(self, item: Item, address: Int) -> Bool {
   from == to and @start <= address <= @end - item.size and address % item.alignment == 0
 }
 
+fn Strip.first_gap(self, item: Item) -> Int? {
+  var floor = @start
+  for block in @blocks {
+    is_large_enough = block.start - floor >= item.size
+    if is_large_enough and align_up(floor, item.alignment) + item.size <= block.start { break }
+    floor = block.end
+  }
+
+  address = align_up(floor, item.alignment)
+  if address + item.size <= @end { address } else { none }
+}
+
 // The lowest of the addresses that cover the fewest blocks, and no firm one.
 fn Strip.best_address(self, item: Item) -> Int? {
+  if @first_gap(item) is some(address) { return address }
+
   var best: Int? = none, fewest = @blocks.size + 1
   for after in 0..=@blocks.size {
     address = align_up(if after == 0 { @start } else { @blocks[after - 1].end }, item.alignment)
-    if address + item.size > @end or fewest == 0 { break }
+    if address + item.size > @end or fewest == 1 { break }
     (from, to) = @under(item, address)
     if to - from < fewest and not @blocks[from..to].any(block => block.is_firm) {
       (best, fewest) = (address, to - from)

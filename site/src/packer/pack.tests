@@ -172,3 +172,12 @@ test "a game of 384 pieces is packed, and then takes a larger level with few mov
   expect repacked.is_complete()
   expect repacked.pieces.count((id, piece) => piece.spot != packed.pieces[id].spot) <= 4
 }
+
+test "a crowded bank or an overfull cartridge doesn't keep the search going" {
+  crumbs = List.filled_by(400, i => art("crumb_{i}", 20 + i % 50, alignment: 16))
+  two_banks = Cartridge { bank_size: 16384, bank_count: 2, fixed_count: 1 }
+  expect pack(layout_of(crumbs, two_banks), :fewest_switches, rounds: 4000).is_complete()
+
+  overfull = edits.with_cartridge(large_game(128), two_banks)
+  expect 0 < pack(overfull, :fewest_switches, rounds: 4000).waiting().size < 350
+}

@@ -49,6 +49,7 @@ fn hoist(edit draft: Draft, puzzle: Puzzle, at: Int, edit rng: Rng) -> Bool {
 // Puts a piece in the best bank that has room for it and for all that has to go with it.
 fn place(edit draft: Draft, puzzle: Puzzle, at: Int, goal: Goal, edit rng: Rng) -> Bool {
   (for_switchable, for_fixed) = (bundle_of(draft, puzzle, at), with_own_data(draft, puzzle, at))
+  draft.work += 3 * puzzle.cartridge.bank_count * for_switchable.size
   is_whim = rng.chance(whim_chance)
 
   var best: (Rank, Int)? = none

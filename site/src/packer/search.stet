@@ -14,6 +14,10 @@ import ./puzzle { Puzzle }
 const cycles = 4
 const typical_lift = 8.0
 
+// A round that takes more work than this counts as several, so that a large or crowded game gets
+// fewer rounds and not a longer wait. A clock would do that too, but its answers wouldn't repeat.
+const work_in_a_round = 4000
+
 pub fn propose(layout: Layout, goal: Goal, rounds: Size, seed: Int) -> Map<Id, Place>? {
   if layout.pieces.is_empty() { return none }
   puzzle = Puzzle.of(layout)
@@ -24,23 +28,32 @@ pub fn propose(layout: Layout, goal: Goal, rounds: Size, seed: Int) -> Map<Id, P
 }
 
 fn cycle(take best: Scored, puzzle: Puzzle, goal: Goal, rounds: Int, edit rng: Rng) -> Scored {
-  var current = copy best
-  for round in 0..rounds {
+  var current = copy best, work = 0
+  budget = rounds * work_in_a_round
+  while work < budget {
     var draft = copy current.draft
-    if round > 0 { lift_some(edit draft, puzzle, edit rng) }
+    draft.work = puzzle.nodes.size
+    if work > 0 { lift_some(edit draft, puzzle, edit rng) }
     place_waiting(edit draft, puzzle, goal, edit rng)
 
-    left = 1.0 - F64(round) / F64(rounds)
+    left = 1.0 - F64(work) / F64(budget)
     limit = current.score.loosened(left * left * left * rng.float(), puzzle.nodes.size)
-    if Score.of(draft, puzzle, goal, in_old_banks(draft, puzzle)) > limit { continue }
-    next = Scored.of(draft, puzzle, goal) else continue
-    if next.score > limit { continue }
+    accepted = score_within(limit, edit draft, puzzle, goal)
+    work += max(draft.work, work_in_a_round)
+    score = accepted else continue
 
-    current = next
-    if current.score < best.score and not drops_a_piece(current.draft, puzzle) { best = current }
+    current = Scored { draft, score }
+    if score < best.score and not drops_a_piece(current.draft, puzzle) { best = current }
   }
 
   best
+}
+
+fn score_within(limit: Score, edit draft: Draft, puzzle: Puzzle, goal: Goal) -> Score? {
+  if Score.of(draft, puzzle, goal, in_old_banks(draft, puzzle)) > limit { return none }
+  kept = try draft.find_addresses(puzzle)
+  score = Score.of(draft, puzzle, goal, kept)
+  if score > limit { none } else { score }
 }
 
 // Lower is better.

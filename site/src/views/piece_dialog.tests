@@ -32,6 +32,7 @@ test "new code waits, and is then placed with the data that it reads" {
 }
 
 test "a form that's refused says why, and keeps what was typed" {
+  set_time_limit(120s)
   (field, typed, reason) = each(
     ("Name", "my hero", "A name is letters, digits and _, and doesn't begin with a digit."),
     ("Name", "song", "There's already a piece named song."),

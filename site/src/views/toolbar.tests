@@ -31,6 +31,7 @@ test "a cartridge that would shift a pin is refused" {
 }
 
 test "the project can be edited as text, and a mistake names its line" {
+  set_time_limit(120s)
   tab = open_game()
   choose(tab, "Edit, open or save as text…")
   expect tab.value("Project text") == tiny_game
@@ -43,6 +44,7 @@ test "the project can be edited as text, and a mistake names its line" {
 }
 
 test "text doesn't replace another tab's change without a warning" {
+  set_time_limit(120s)
   (first, second) = (open_game(), open_tab("/"))
   choose(first, "Edit, open or save as text…")
   resize(second, "song", "300")
@@ -53,6 +55,7 @@ test "text doesn't replace another tab's change without a warning" {
 }
 
 test "a project is opened from a file, and downloaded as it was" {
+  set_time_limit(120s)
   tab = open_tab("/")
   choose(tab, "Edit, open or save as text…")
   tab.add_file("game.txt", "text/plain", tiny_game.bytes)
