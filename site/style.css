@@ -45,7 +45,18 @@ html, body { background: var(--desk); }
 
 .overview { grid-area: overview; display: flex; flex-wrap: wrap; align-items: center; justify-content: space-between; gap: 12px; }
 .cartridge { grid-area: cartridge; }
-.sheets { grid-area: sheets; --code-max-height: 70vh; }
+
+.sheets {
+  --code-max-height: 70vh;
+  grid-area: sheets;
+  padding: 6px 16px 16px;
+  border: 1px solid var(--border);
+  border-radius: 12px;
+  background: var(--background);
+}
+
+.sheets [role="tabpanel"] { padding-top: 14px; }
+.sheets tbody :is(td, th) { height: auto; padding-block: 5px; }
 
 .tools { display: flex; flex-wrap: wrap; align-items: center; gap: 6px; }
 .pack { padding-inline: 26px; }
@@ -103,7 +114,7 @@ html, body { background: var(--desk); }
 .lines li { display: flex; align-items: baseline; justify-content: space-between; gap: 8px; padding-block: 4px; }
 .lines li > :last-child { flex: none; color: var(--muted-foreground); }
 .metered { background: linear-gradient(var(--far), var(--far)) left bottom no-repeat; }
-#moves { max-height: 230px; }
+#moves { max-height: 250px; }
 
 .piece-link { display: inline; overflow-wrap: anywhere; text-align: start; }
 .piece-link:hover { text-decoration: underline; }

@@ -31,3 +31,16 @@ test "a block is drawn to scale in its bank, and a far call has a wire" {
   path = tab.attribute(css(".wire:first-of-type .line"), "d") else ""
   expect path.starts_with("M 186 131.5 ") and path.ends_with(" 214 109.625")
 }
+
+test "the page fits a phone" {
+  set_time_limit(120s)
+  tab = open_tab("/")
+  tab.resize(390, 800)
+  visit.resize(tab, "belfry_map", "3000")
+  expect not tab.overflows_horizontally(css("html"))
+}
+
+test "nothing panics under random use" {
+  set_time_limit(240s)
+  open_game().run_random_steps(120)
+}

@@ -23,6 +23,7 @@ live store =
   storage.slot("project", Stored { layout: example.game() }, on.outside_change: @history.clear())
 
 pub live current = @store.value.layout
+pub live is_unreadable = @store.is_unreadable
 pub live banks = map_banks(@current)
 pub live far_calls = switching.far_calls(@current)
 pub live switches = switching.switches(@current)

@@ -81,4 +81,5 @@ test "a saved project that breaks a rule isn't shown" {
   tab.store(:local, "project", saved.replace(`"size":100`, `"size":300`))
   tab.reload()
   expect figures(tab)[1] == "49,764"
+  expect status(tab) == "The saved project couldn't be read, so this is the example."
 }

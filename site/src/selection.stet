@@ -36,6 +36,9 @@ pub fn is_unrelated(id: Id) -> Bool {
   @piece_id is some(selected) and selected != id and not @links.any(link => link.other == id)
 }
 
-pub fn choose(chosen: Choice) { @choice = chosen }
+pub fn choose(chosen: Choice) {
+  @choice = chosen
+  Window.scroll("sidebar", 0, 0)
+}
 
 pub fn clear() { @choice = none }

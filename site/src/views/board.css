@@ -91,12 +91,13 @@
 .block.loose { cursor: grab; }
 .block:hover { filter: brightness(1.1); }
 .block[aria-pressed="true"] { outline: 2px solid white; outline-offset: -1px; font-weight: 700; }
-.block.faded { opacity: 0.42; }
-.bank.unseen { opacity: 0.45; }
+.block.faded { opacity: 0.55; }
+.bank.unseen { opacity: 0.55; }
 .bank:has([aria-pressed="true"]) { outline: 2px solid white; }
 
 .legend { display: flex; flex-wrap: wrap; justify-content: center; gap: 2px 16px; margin: 12px 0 0; padding: 0; font-size: 12px; }
 .legend li { display: flex; align-items: center; gap: 6px; margin: 0; }
+.hint { margin: 4px 0 0; color: #a9cfbc; font-size: 12px; text-align: center; }
 .strand { width: 18px; border-top: 3px solid var(--wire); }
 .strand.wire-reading { border-top-style: dotted; }
 

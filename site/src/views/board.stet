@@ -9,7 +9,7 @@ import ../selection
 import ../words/numbers { bytes_text, range_text }
 import ./dropping { Landing }
 import ./geometry { Grid, label_height, memory_height }
-import ./wires { WireKind, Wires }
+import ./wires { WireKind, Wires, most_wires }
 
 // A block that's shorter than this has no room for its name.
 const least_labeled_height = 12.0
@@ -41,6 +41,7 @@ pub view Board() {
       <Landing/>
     </div>
     <Legend/>
+    <p class="hint">{hint()}</p>
   </section>
 }
 
@@ -100,6 +101,19 @@ view Block(id: Id, piece: Piece, place: Place) {
       <span>{piece.name}</span>
     }
   </button>
+}
+
+fn hint() -> Text {
+  if selection.running_bank is not none {
+    return "The dim banks are switched out while this code runs."
+  }
+
+  how_to = "Select a piece to see what it needs, or drag it to pin it somewhere."
+  if project.far_calls.size > most_wires {
+    "{how_to} The {most_wires} costliest calls have wires."
+  } else {
+    how_to
+  }
 }
 
 view Legend() {

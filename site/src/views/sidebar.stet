@@ -6,7 +6,7 @@ import ./overview_panel { OverviewPanel }
 import ./piece_panel { PiecePanel }
 
 pub view Sidebar() {
-  <aside class="sidebar" tabindex="-1">
+  <aside id="sidebar" class="sidebar" tabindex="-1">
     if selection.piece_id is some(id) {
       <PiecePanel key={id} id={id} piece={project.current.pieces[id]}/>
     } else if selection.bank is some(bank) {

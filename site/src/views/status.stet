@@ -15,6 +15,10 @@ pub view Status() {
 fn message() -> Text {
   if packing.repack.running { return "Trying thousands of packings…" }
   if packing.last_report is some(latest) { return latest.summary() }
+  if project.is_unreadable {
+    return "The saved project couldn't be read, so this is the example."
+  }
+
   if project.current.pieces.is_empty() { return "The cartridge is empty. Add a piece to begin." }
   if not project.waiting.is_empty() {
     return "{counted(project.waiting.size, "piece is", "pieces are")} waiting for a place."

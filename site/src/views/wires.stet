@@ -7,7 +7,7 @@ import ../selection
 import ./geometry { Area, Grid, curve_between }
 
 // More than this would hide the banks of a large game.
-const most_wires = 60
+pub const most_wires = 60
 
 pub table WireKind | label: Str {
   far              | "Call that switches"
