@@ -73,7 +73,7 @@ pub fn Layout.of(cartridge: Cartridge, take pieces: Pieces) -> Layout fails Faul
   }
 
   // A wrong link is reported first, since it can be the cause of a fault in some other piece.
-  for _, piece in pieces { check_links(pieces, piece) }
+  check_all_links(pieces)
   for id, piece in pieces {
     check_seat(cartridge, piece)
     check_apart(pieces, id, piece)
@@ -99,6 +99,12 @@ fn check_apart(pieces: Pieces, id: Id, piece: Piece) {
     if piece.name == other.name { fail Fault.same_name(other) }
     if piece.overlaps(other) { fail Fault.overlap(piece, other) }
   }
+}
+
+fn check_all_links(pieces: Pieces) {
+  claim succeeds == every _, piece in pieces { has_sound_links(pieces, piece) }
+
+  for _, piece in pieces { check_links(pieces, piece) }
 }
 
 fn check_links(pieces: Pieces, piece: Piece) {
