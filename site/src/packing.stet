@@ -19,6 +19,9 @@ pub action repack(goal: Goal) {
   @tries += 1
   from_worker = await worker.run(() => pack(before, goal, seed: seed))
   after = from_worker else pack(before, goal, seed: seed)
+
+  // A small game packs at once, and without this pause a press might seem to have done nothing.
+  await sleep(200ms)
   if project.current != before {
     toasts.show("The project changed while it was being packed, so pack it again.", kind: :warning)
     return

@@ -1,4 +1,4 @@
-import test_tabs { css }
+import test_tabs { css, wait }
 import ./visit { figures, open_game, pack_with, status }
 
 with test_tabs
@@ -30,4 +30,15 @@ test "a packing can be undone and redone, and outlasts a reload" {
   tab.click("Redo")
   tab.reload()
   expect figures(tab)[0] == "22"
+}
+
+test "a pin that goes in during a packing isn't lost" {
+  tab = open_game()
+  tab.click("Pack")
+  expect status(tab) == "Trying thousands of packings…"
+  visit.select(tab, "physics")
+  tab.click("Pin here")
+  wait(1s)
+  expect visit.whereabouts(tab) == "Pinned in bank 2 at $0400–$052B"
+  expect tab.has_text(css(".toast"), "The project changed while it was being packed")
 }
