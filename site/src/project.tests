@@ -83,3 +83,12 @@ test "a saved project that breaks a rule isn't shown" {
   expect figures(tab)[1] == "49,764"
   expect status(tab) == "The saved project couldn't be read, so this is the example."
 }
+
+test "code that goes back to its old address isn't reported as moved" {
+  tab = open_game(
+    visit.tiny_game.replace("hero 400 at 1", "hero 400 at 3").replace("1:$0590", "1:$0400")
+  )
+  resize(tab, "cave_map", "600")
+  pack_with(tab, "Fit in")
+  expect tab.texts(css("#moves li")) == ["cave_map 1:$0658 → 1:$04C8"]
+}

@@ -10,6 +10,8 @@ test "the list has each piece's size and place, and marks those that wait" {
     == ["100", "512", "400", "300", "200", "300", "900"]
   expect tab.texts(css("tbody tr:nth-child(3) > *"))
     == ["hero", "Code", "400", "1", "1", "$0400", "Placed", "font"]
+  expect tab.texts(css("tbody td:nth-child(4)"))[..2] == ["1", "256"]
+  expect tab.texts(css("tbody td:nth-child(5)"))[..6] == ["0", "0", "1", "2", "1", "1"]
   expect tab.texts(css("tbody td:nth-child(7)"))
     == ["Pinned", "Pinned", "Placed", "Placed", "Placed", "Placed", "Waiting"]
 }
