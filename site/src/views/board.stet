@@ -104,9 +104,7 @@ view Block(id: Id, piece: Piece, place: Place) {
 }
 
 fn hint() -> Text {
-  if selection.running_bank is not none {
-    return "The dim banks are switched out while this code runs."
-  }
+  if selection.running_bank is not none { return "This code can't count on seeing the dim banks." }
 
   how_to = "Select a piece to see what it needs, or drag it to pin it somewhere."
   if project.far_calls.size > most_wires {
