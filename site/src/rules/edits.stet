@@ -103,7 +103,7 @@ pub spec fn is_rearrangement(before: Layout, after: Layout) -> Bool {
     and every id, piece in before.pieces {
       after.pieces.get(id) is some(now)
         and now == Piece { ..piece, spot: now.spot }
-        and if piece.is_pinned() or now.is_pinned() { now.spot == piece.spot }
+        and if piece.spot is :pinned(_) or now.spot is :pinned(_) { now.spot == piece.spot }
     }
 }
 

@@ -14,7 +14,7 @@ pub table Format | label: Str | file_name: Str {
 // There's no table while a piece waits, since a game that's built from it would be missing that
 // piece.
 pub fn write(layout: Layout, format: Format) -> Text? {
-  claim (result is none) == not layout.is_complete()
+  claim (result is none) == any _, piece in layout.pieces { piece.place() is none }
 
   if not layout.is_complete() { return none }
   rows = rows_of(layout)
