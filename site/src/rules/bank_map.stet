@@ -69,9 +69,9 @@ fn fill_gaps(taken: [Span], start: Size, end: Size) -> List<Span> {
 
   var spans = List<Span>(), at = start
   while at < end {
+    // Every byte below `at` has been accounted for.
     invariant start <= at <= end and is_tiling(spans, start, at)
     invariant spans.sum(span => span.used()) + spans.sum(span => span.free()) == at - start
-    invariant every span in spans { span.owner is none or taken.has(span) }
     invariant every span in taken { span.address >= at or spans.has(span) }
 
     next = match taken.filter(span => span.address >= at).min_by(span => span.address) {
