@@ -1,8 +1,9 @@
-import random
-import ../rules/cartridge { Cartridge }
-import ../rules/piece { Call, Piece }
+import random { Rng }
+import ../rules/cartridge { Cartridge, Place, address_space, bank_sizes, max_banks }
+import ../rules/piece { Call, Piece, Spot, alignments, max_rate }
 import ../rules/samples { art, at, code, layout_of, pin, small, spots, was_at }
 import ../rules/switching { switches }
+import ./report { Move, Report }
 
 test "busy callers share a bank, and the rare call is the far one" {
   layout = layout_of([
@@ -144,6 +145,113 @@ test "through any session, pins stay, and packing only ever helps" (seed: u8, st
     for id, piece in before.pieces {
       expect not piece.is_pinned() or change?.0 == id or layout.pieces[id].spot == piece.spot
     }
+  }
+}
+
+// From 1 to `most`. It's usually no more than `usual`, so that pieces get in each other's way.
+fn any_amount(edit rng: Rng, usual: Int, most: Int) -> Int {
+  match rng.below(20) {
+    0 => most
+    1 => 1 + rng.below(most)
+    else => 1 + rng.below(min(usual, most))
+  }
+}
+
+fn any_cartridge(edit rng: Rng) -> Cartridge {
+  bank_size = bank_sizes[any_amount(edit rng, 2, bank_sizes.size) - 1]
+  bank_count = any_amount(edit rng, 6, max_banks)
+  fixed_count = any_amount(edit rng, 3, min(bank_count, address_space / bank_size)) - 1
+  Cartridge { bank_size, bank_count, fixed_count }
+}
+
+// Its place needn't be on the cartridge, since anything can be typed.
+fn any_spot(edit rng: Rng, cartridge: Cartridge, alignment: Int) -> Spot {
+  bank = any_amount(edit rng, cartridge.bank_count, max_banks) - 1
+  offset = any_amount(edit rng, cartridge.bank_size, address_space) - 1
+  address = (cartridge.start(bank) + offset) % address_space
+  place = Place { bank, address: address - if rng.chance(0.9) { address % alignment } else { 0 } }
+  match rng.below(5) {
+    0 => :waiting(none)
+    1 => :waiting(place)
+    2 => :pinned(place)
+    else => :packed(place)
+  }
+}
+
+// The even ids are code, which may call itself.
+fn any_piece(edit rng: Rng, layout: Layout, id: Int) -> Piece {
+  size = any_amount(edit rng, layout.cartridge.bank_size >> rng.below(4), address_space)
+  alignment = alignments[any_amount(edit rng, 9, alignments.size) - 1]
+  spot = any_spot(edit rng, layout.cartridge, alignment)
+  if id % 2 == 1 { return art("p{id}", size, spot, alignment) }
+
+  linked = (layout.pieces.keys().filter(it => it != id) + [id]).filter(_ => rng.chance(0.25))
+  reads = linked.filter(it => it % 2 == 1)
+  calls = linked.filter(it => it % 2 == 0).map(it => (it, any_amount(edit rng, 99, max_rate)))
+  Piece { ..code("p{id}", size, spot, reads, calls), alignment }
+}
+
+fn any_edit(edit rng: Rng, layout: Layout) -> Layout {
+  id = rng.below(16)
+  match rng.below(10) {
+    0 => edits.with_cartridge(layout, any_cartridge(edit rng))
+    1 => edits.without_piece(layout, id)
+    2 => {
+      var retyped = copy layout.pieces
+      retyped[id] = any_piece(edit rng, layout, id)
+      edits.salvage(any_cartridge(edit rng), retyped)
+    }
+    else => edits.with_piece(layout, id, any_piece(edit rng, layout, id))
+  }
+}
+
+fn expect_sound_packing(before: Layout, after: Layout) {
+  for id, piece in before.pieces {
+    expect not piece.is_pinned() or after.pieces[id].spot == piece.spot
+    expect piece.is_waiting() or not after.pieces[id].is_waiting()
+  }
+
+  // The search may miss a tight fit, but not an empty bank for a piece that can go anywhere.
+  hardware = after.cartridge
+  banks_in_use = Set.of(after.pieces.filter_map((_, piece) => piece.place()?.bank))
+  for id, piece in after.pieces {
+    goes_anywhere = piece.reads.is_empty()
+      and after.readers_of(id).is_empty()
+      and max(piece.size, piece.alignment) <= hardware.bank_size
+    if goes_anywhere and piece.is_waiting() { expect banks_in_use.size == hardware.bank_count }
+  }
+}
+
+fn expect_true_report(before: Layout, after: Layout) {
+  var moves = List<Move>(), left_over = 0
+  for id, piece in before.pieces {
+    match (piece.spot, after.pieces[id].spot) {
+      (_, :waiting(_)) => left_over += 1
+      (:waiting(from), :packed(to)) if from != to => moves.push(Move { id, from, to })
+      (:packed(from), :packed(to)) if from != to => moves.push(Move { id, from, to })
+      else => {}
+    }
+  }
+
+  given = Report { before, after }
+  expect given.moves() == moves
+  expect given.summary().starts_with("No room was found for {left_over} piece") == (left_over > 0)
+}
+
+test "any project, however it came about, is packed and reported on" (seed: u32) {
+  set_time_limit(120s)
+  var rng = random.new(seed)
+  var layout = Layout.empty(any_cartridge(edit rng))
+  for tries in 0..6 {
+    for _ in 0..rng.below(12) {
+      layout = any_edit(edit rng, layout) catch _ { continue }
+    }
+
+    goal: Goal = if rng.chance(0.5) { :fewest_switches } else { :fewest_moves }
+    packed = pack(layout, goal, seed: tries, rounds: 40)
+    expect_sound_packing(layout, packed)
+    expect_true_report(layout, packed)
+    layout = packed
   }
 }
 

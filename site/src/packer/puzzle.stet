@@ -29,7 +29,16 @@ pub fn Node.item_in(self, bank: Int) -> Item {
 }
 
 // `open_runs` has the longest run of bytes in each bank that no pin takes.
-pub data Puzzle { cartridge: Cartridge, nodes: List<Node>, edges: List<Edge>, open_runs: List<Int> }
+pub type Puzzle {
+  pub readonly cartridge: Cartridge,
+  pub readonly nodes: List<Node>,
+  pub readonly edges: List<Edge>,
+  pub readonly open_runs: List<Int>,
+}
+  // The search may look into any bank that a puzzle names.
+  claim every node in @nodes {
+    if node.home is some(home) { home.bank < @cartridge.bank_count }
+  }
 
 pub fn Puzzle.of(layout: Layout) -> Puzzle {
   var nodes = layout.pieces.map((id, piece) => Node {
