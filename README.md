@@ -49,13 +49,19 @@ The keys are P to pack, N for a new piece, Escape, and Ctrl+Z and Ctrl+Shift+Z f
    There's no placement table until nothing waits.
 4. Pinned addresses never shift. Only you can change one, by editing that pin or the project's
    text, by replacing the project, or by Undo.
+5. On any project that the page accepts, Pack and Fit in end with a layout and a report, and never
+   with an error. They place what they find room for, list the moves, and say how many pieces found
+   no room.
 
 You may also notice these:
 
 - A call to code that the caller can't see costs two switches, one in and one back. That includes
   every call from a fixed bank to a switchable one. Calls to and from waiting pieces aren't counted.
 - An edit never moves another piece. What it disturbs waits, and if that's pinned, it's refused.
-- Addresses are the processor's, so a new bank size is refused if it would strand a pin.
+- A change of cartridge is refused if it would strand a pin. Fewer banks can do that, and so can a
+  new bank size, since addresses are the processor's.
+- Any other piece waits if the cartridge doesn't have its bank. It remembers that place, so its move
+  is listed from there, and Fit in can return it if the bank comes back first.
 - A pinned piece has to be unpinned before it can be dragged.
 - Only code reads or calls. It calls code, and reads anything else. Names are assembler labels.
 - Packing never takes a placed piece off, and never adds switches to a game that already fits.
@@ -78,6 +84,7 @@ one that broke a rule would stop that packing with an error, and change nothing.
 
 **Only tested:**
 
+- Rule 5, on generated projects with any cartridge, and with places that aren't on it.
 - That the search finds room, and how well it packs. It's a heuristic, so it may miss the best
   packing or a very tight fit. It matches an exhaustive search on 100 small games.
 - The count of switches, and that packing never makes a layout worse.

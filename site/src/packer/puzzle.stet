@@ -4,7 +4,7 @@ import ../rules/bank_map { map_banks }
 import ../rules/cartridge { Cartridge, Place }
 import ../rules/edits
 import ../rules/layout { Layout }
-import ../rules/piece { Id }
+import ../rules/piece { Id, Piece }
 import ./fitting { Item }
 
 pub data Edge { caller: Int, callee: Int, rate: Int }
@@ -48,7 +48,7 @@ pub fn Puzzle.of(layout: Layout) -> Puzzle {
     is_code: piece.is_code(),
     is_pinned: piece.is_pinned(),
     was_placed: not piece.is_waiting(),
-    home: piece.last_place(),
+    home: home_of(piece, layout.cartridge),
   })
 
   var edges = List<Edge>()
@@ -69,6 +69,13 @@ pub fn Puzzle.of(layout: Layout) -> Puzzle {
   pins_alone = edits.rearranged(layout, Map()) catch _ { panic("the pins alone keep the rules") }
   open_runs = map_banks(pins_alone).map(bank => bank.largest_gap())
   Puzzle { cartridge: layout.cartridge, nodes, edges, open_runs }
+}
+
+// A waiting piece may have last been in a bank that this cartridge doesn't have. It can't go back
+// there, so the search treats it as new.
+fn home_of(piece: Piece, cartridge: Cartridge) -> Place? {
+  place = try piece.last_place()
+  if place.bank < cartridge.bank_count { place } else { none }
 }
 
 fn position_of(layout: Layout, id: Id) -> Int {
