@@ -1,4 +1,4 @@
-import test_tabs { css }
+import test_tabs { BrowserTab, css, open_tab }
 import ../visit { open_game, pack_with, resize }
 
 with test_tabs
@@ -14,6 +14,19 @@ test "the list has each piece's size and place, and marks those that wait" {
   expect tab.texts(css("tbody td:nth-child(5)"))[..6] == ["0", "0", "1", "2", "1", "1"]
   expect tab.texts(css("tbody td:nth-child(7)"))
     == ["Pinned", "Pinned", "Placed", "Placed", "Placed", "Placed", "Waiting"]
+}
+
+// The link holds both the square and the name, and each line of it is about 20 pixels tall.
+fn is_on_one_line(tab: BrowserTab, name: Str) -> Bool {
+  tab.bounding_box(css("tbody .piece-link:has(.swatch)", text: name)).height < 30.0
+}
+
+test "on a phone, the list has a name on one line with its square" {
+  set_time_limit(120s)
+  tab = open_tab("/")
+  tab.resize(390, 800)
+  for name in ["main_loop", "draw_sprites", "sound_effects"] { expect is_on_one_line(tab, name) }
+  expect not tab.overflows_horizontally(css("html"))
 }
 
 test "the table is held back while a piece waits, and can be copied once it's placed" {
