@@ -29,6 +29,19 @@ test "on a phone, the list has a name on one line with its square" {
   expect not tab.overflows_horizontally(css("html"))
 }
 
+test "a name of any length is whole in the list, and never widens the page" {
+  set_time_limit(120s)
+  longest = "level_2_".repeat(25)
+  names = [1, 5, 12, 30, 200].map(length => longest.first_bytes(length))
+  lines = names.map(name => "data {name} 9\n").join("")
+  tab = open_game("cartridge 2 x 1K fixed 1\n{lines}code loader 9\nreads {names.join(" ")}")
+  for width in [320, 390, 768, 1280] {
+    tab.resize(width, 800)
+    for name in names { expect is_on_one_line(tab, name) }
+    expect not tab.overflows_horizontally(css("html, tbody tr > *"))
+  }
+}
+
 test "the table is held back while a piece waits, and can be copied once it's placed" {
   tab = open_game()
   tab.click("Placement table")
