@@ -65,6 +65,7 @@ You may also notice these:
 - A pinned piece has to be unpinned before it can be dragged.
 - Only code reads or calls. It calls code, and reads anything else. Names are assembler labels.
 - Packing never takes a placed piece off, and never adds switches to a game that already fits.
+- The Pieces list keeps each name on one line. It may scroll sideways, but the page doesn't.
 - The text's comments aren't kept. Undo's history ends at a reload, or a change in another tab.
 
 ## What's proved, and what's tested

@@ -120,6 +120,9 @@ html, body { background: var(--desk); }
 .piece-link:hover { text-decoration: underline; }
 .piece-link .swatch { margin-right: 5px; }
 
+/* A table would squeeze a name that may wrap, when it could scroll sideways instead. */
+.sheets .piece-link { white-space: nowrap; }
+
 dialog { width: min(34rem, 100vw - 20px); }
 dialog:has(textarea) { width: min(46rem, 100vw - 20px); --code-max-height: 50vh; --code-min-height: 30vh; }
 .pair { display: grid; grid-template-columns: repeat(2, minmax(0, 1fr)); gap: 12px; }
