@@ -9,14 +9,6 @@ written in Stet, whose pages are experimental.
     stet prove
     stet release        # writes the site to site/dist
 
-## Open questions
-
-- **May code in a fixed bank read a switchable one?** Some games switch a bank in just to read it.
-  Here "can see" is strict, so that's not allowed. Write a level's loader as a small piece of code
-  that reads the level, and is called from the rest, as the example does.
-- **Is one switchable window enough?** The console is imaginary, so it has one, and any fixed banks
-  lie below it. Some real mappers have several.
-
 ## Using it
 
 The page opens on an example game. Each chip is a bank, and each red wire is a call that switches.
@@ -45,18 +37,22 @@ The keys are P to pack, N for a new piece, Escape, and Ctrl+Z and Ctrl+Shift+Z f
 1. Pieces never overlap or cross a bank's edge, and each is aligned.
 2. A bank's used and free bytes add up exactly to its size.
 3. Code is placed where it can see the data that it reads, which means in the same bank, or with
-   the data in a fixed bank. While data waits, its code waits too, unless a pin holds that code.
-   There's no placement table until nothing waits.
+   the data in a fixed bank. That goes for code in a fixed bank too, so it can't read a switchable
+   one. While data waits, its code waits too, unless a pin holds that code. There's no placement
+   table until nothing waits.
 4. Pinned addresses never shift. Only you can change one, by editing that pin or the project's
    text, by replacing the project, or by Undo.
 5. On any project that the page accepts, Pack and Fit in end with a layout and a report, and never
    with an error. They place what they find room for, list the moves, and say how many pieces found
    no room.
+6. The console has one switchable window, and any fixed banks lie below it.
 
 You may also notice these:
 
 - A call to code that the caller can't see costs two switches, one in and one back. That includes
   every call from a fixed bank to a switchable one. Calls to and from waiting pieces aren't counted.
+- To use a level from another bank, write its loader as a small piece of code that reads the level,
+  and call that from the rest, as the example does.
 - An edit never moves another piece. What it disturbs waits, and if that's pinned, it's refused.
 - A change of cartridge is refused if it would strand a pin. Fewer banks can do that, and so can a
   new bank size, since addresses are the processor's.
