@@ -1,6 +1,7 @@
-import random { Rng }
-import ../rules/cartridge { Cartridge, Place, address_space, bank_sizes, max_banks }
-import ../rules/piece { Call, Piece, Spot, alignments, max_rate }
+import random
+import ../rules/cartridge { Cartridge }
+import ../rules/generated { any_cartridge, any_edit }
+import ../rules/piece { Piece }
 import ../rules/samples { art, at, code, layout_of, pin, small, spots, was_at }
 import ../rules/switching { switches }
 import ./report { Move, Report }
@@ -145,63 +146,6 @@ test "through any session, pins stay, and packing only ever helps" (seed: u8, st
     for id, piece in before.pieces {
       expect not piece.is_pinned() or change?.0 == id or layout.pieces[id].spot == piece.spot
     }
-  }
-}
-
-// From 1 to `most`. It's usually no more than `usual`, so that pieces get in each other's way.
-fn any_amount(edit rng: Rng, usual: Int, most: Int) -> Int {
-  match rng.below(20) {
-    0 => most
-    1 => 1 + rng.below(most)
-    else => 1 + rng.below(min(usual, most))
-  }
-}
-
-fn any_cartridge(edit rng: Rng) -> Cartridge {
-  bank_size = bank_sizes[any_amount(edit rng, 2, bank_sizes.size) - 1]
-  bank_count = any_amount(edit rng, 6, max_banks)
-  fixed_count = any_amount(edit rng, 3, min(bank_count, address_space / bank_size)) - 1
-  Cartridge { bank_size, bank_count, fixed_count }
-}
-
-// Its place needn't be on the cartridge, since anything can be typed.
-fn any_spot(edit rng: Rng, cartridge: Cartridge, alignment: Int) -> Spot {
-  bank = any_amount(edit rng, cartridge.bank_count, max_banks) - 1
-  offset = any_amount(edit rng, cartridge.bank_size, address_space) - 1
-  address = (cartridge.start(bank) + offset) % address_space
-  place = Place { bank, address: address - if rng.chance(0.9) { address % alignment } else { 0 } }
-  match rng.below(5) {
-    0 => :waiting(none)
-    1 => :waiting(place)
-    2 => :pinned(place)
-    else => :packed(place)
-  }
-}
-
-// The even ids are code, which may call itself.
-fn any_piece(edit rng: Rng, layout: Layout, id: Int) -> Piece {
-  size = any_amount(edit rng, layout.cartridge.bank_size >> rng.below(4), address_space)
-  alignment = alignments[any_amount(edit rng, 9, alignments.size) - 1]
-  spot = any_spot(edit rng, layout.cartridge, alignment)
-  if id % 2 == 1 { return art("p{id}", size, spot, alignment) }
-
-  linked = (layout.pieces.keys().filter(it => it != id) + [id]).filter(_ => rng.chance(0.25))
-  reads = linked.filter(it => it % 2 == 1)
-  calls = linked.filter(it => it % 2 == 0).map(it => (it, any_amount(edit rng, 99, max_rate)))
-  Piece { ..code("p{id}", size, spot, reads, calls), alignment }
-}
-
-fn any_edit(edit rng: Rng, layout: Layout) -> Layout {
-  id = rng.below(16)
-  match rng.below(10) {
-    0 => edits.with_cartridge(layout, any_cartridge(edit rng))
-    1 => edits.without_piece(layout, id)
-    2 => {
-      var retyped = copy layout.pieces
-      retyped[id] = any_piece(edit rng, layout, id)
-      edits.salvage(any_cartridge(edit rng), retyped)
-    }
-    else => edits.with_piece(layout, id, any_piece(edit rng, layout, id))
   }
 }
 

@@ -1,3 +1,4 @@
+import ./generated { any_project }
 import ./samples { art, at, code, layout_of, pin }
 
 test "pieces may touch, but not share a byte" {
@@ -36,4 +37,10 @@ test "names differ, and links join the right kinds" {
   expect layout_of([code("a", 1, reads: [0])]) fails :reads_code(_, _)
   expect layout_of([code("a", 1, calls: [(1, 5)]), art("b", 1)]) fails :calls_data(_, _)
   expect layout_of([Piece { ..art("a", 1), reads: [0] }]) fails :links_from_data(_)
+}
+
+test "any project comes back from storage as it was" (seed: u32) {
+  layout = any_project(seed)
+  saved = json.decode<Saved>(json.encode(layout.stand_in()))
+  expect Layout.from_stand_in(saved) == layout and saved.pieces.keys() == layout.pieces.keys()
 }

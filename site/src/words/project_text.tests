@@ -1,3 +1,4 @@
+import ../rules/generated { any_project }
 import ../rules/samples { art, at, code, layout_of, pin, spots, was_at }
 
 const heading = "cartridge 4 x 1K fixed 1\n"
@@ -23,6 +24,32 @@ test "a project reads back as it was written" {
   expect write(layout) == text
   expect read(text) == layout
   expect read(text.replace("\n", "\t# A comment.\r\n")) == layout
+}
+
+// The text has no ids, so a piece that's read gets its position as one.
+fn renumbered(layout: Layout) -> List<Piece> {
+  ids = layout.pieces.keys()
+  layout.pieces.map((_, piece) => Piece {
+    ..piece,
+    reads: piece.reads.filter_map(id => ids.find(id)),
+    calls: piece.calls.filter_map(call => Call { ..call, callee: try ids.find(call.callee) }),
+  })
+}
+
+test "any project reads back with the same pieces, links, places and pins" (seed: u32) {
+  layout = any_project(seed)
+  expect read(write(layout)) == layout_of(renumbered(layout), layout.cartridge)
+}
+
+test "a pin reads back from the first and the last byte of any cartridge" {
+  bank_size = each(1024, 2048, 4096, 8192, 16384, 32768)
+  fixed_count = each(0, 65536 / bank_size - 1)
+  end = (fixed_count + 1) * bank_size
+  layout = layout_of(
+    [art("first", 1, pin(0, 0)), art("last", 1, pin(255, end - 1)), art("whole", 65536)],
+    Cartridge { bank_size, bank_count: 256, fixed_count },
+  )
+  expect read(write(layout)) == layout
 }
 
 test "a piece whose size was raised by hand waits, and the others stay" {
