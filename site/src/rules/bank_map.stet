@@ -21,12 +21,17 @@ pub data BankMap { key bank: Bank, spans: List<Span>, used: Int, free: Int }
 pub fn BankMap.largest_gap(self) -> Int { @spans.map(span => span.free()).max() else 0 }
 
 pub fn map_banks(layout: Layout) -> List<BankMap> {
+  claim result.size == layout.cartridge.bank_count
+  claim every bank, map in result { map == map_bank(layout, bank) }
+
   List.filled_by(layout.cartridge.bank_count, bank => map_bank(layout, bank))
 }
 
 pub fn map_bank(layout: Layout, bank: Bank) -> BankMap {
   claim result.used + result.free == layout.cartridge.bank_size
   claim result.used == result.spans.sum(span => span.used())
+  claim result.used == result.spans.filter(span => span.owner is not none).sum(span => span.size)
+  claim result.bank == bank
   claim is_tiling(result.spans, layout.cartridge.start(bank), layout.cartridge.end(bank))
   claim every span in result.spans { span.owner is none or is_piece_in(layout, bank, span) }
   claim has_every_piece(layout, bank, result.spans)

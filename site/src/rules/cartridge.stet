@@ -49,3 +49,16 @@ pub fn Cartridge.sees(self, running: Int, target: Int) -> Bool {
 pub fn Cartridge.rom_offset(self, place: Place) -> Int {
   place.bank * @bank_size + place.address - @start(place.bank)
 }
+
+// The fixed banks lie one after another from address 0, and the one window is just above them. So
+// two banks that can be visible at once never share an address.
+pub proof fn there_is_one_window(cartridge: Cartridge, low: Bank, high: Bank) {
+  require low < high < cartridge.bank_count
+  claim cartridge.start(0) == 0 and cartridge.end(high) <= address_space
+  claim cartridge.end(low) - cartridge.start(low) == cartridge.bank_size
+  claim if low < cartridge.fixed_count {
+    cartridge.end(low) == cartridge.start(low + 1) and cartridge.end(low) <= cartridge.start(high)
+  } else {
+    cartridge.start(low) == cartridge.start(high)
+  }
+}

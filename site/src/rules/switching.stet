@@ -1,6 +1,6 @@
 // What a layout costs as the game runs.
 import ./layout { Layout }
-import ./piece { Id }
+import ./piece { Call, Id, Piece }
 
 // A far call switches to the callee's bank, and switches back when it returns.
 pub const switches_per_call = 2
@@ -10,6 +10,9 @@ pub data FarCall { caller: Id, callee: Id, switches: Int }
 
 // The costliest come first. A call to or from a piece that's waiting isn't counted.
 pub fn far_calls(layout: Layout) -> List<FarCall> {
+  claim result.sum(call => call.switches) == switches_in_play(layout)
+  claim every i in 1..result.size { result[i - 1].switches >= result[i].switches }
+
   var found = List<FarCall>()
   for caller, piece in layout.pieces {
     here = piece.place() else continue
@@ -23,4 +26,19 @@ pub fn far_calls(layout: Layout) -> List<FarCall> {
   found.sorted_by(call => -call.switches)
 }
 
-pub fn switches(layout: Layout) -> Int { far_calls(layout).sum(call => call.switches) }
+pub fn switches(layout: Layout) -> Int {
+  claim result == switches_in_play(layout)
+
+  far_calls(layout).sum(call => call.switches)
+}
+
+// Each call to a switchable bank, from any other bank, switches once in and once back.
+pub spec fn switches_in_play(layout: Layout) -> Int {
+  layout.pieces.values().sum(caller => caller.calls.sum(call => cost_of(layout, caller, call)))
+}
+
+spec fn cost_of(layout: Layout, caller: Piece, call: Call) -> Int {
+  from = caller.place()?.bank else return 0
+  to = layout.pieces.get(call.callee)?.place()?.bank else return 0
+  if to >= layout.cartridge.fixed_count and to != from { 2 * call.rate } else { 0 }
+}
