@@ -2,7 +2,7 @@
 // is lifted off the cartridge, to wait for the next repack. A pinned piece can't be lifted, so an
 // edit that would disturb one is refused.
 import ./cartridge { Cartridge, Place }
-import ./layout { Fault, Layout }
+import ./layout { Fault, Layout, has_sound_links, is_seated, sees_its_data, stands_apart }
 import ./piece { Id, Piece, Pieces }
 
 pub fn unused_id(layout: Layout) -> Id {
@@ -20,6 +20,26 @@ pub fn with_piece(layout: Layout, id: Id, piece: Piece) -> Layout fails Fault {
     }
   }
 
+  claim if succeeds {
+    result.cartridge == layout.cartridge
+      and every kept, _ in result.pieces { kept == id or layout.pieces.has(kept) }
+  }
+
+  // The piece itself waits if it has no room. Only a pin takes another piece's room.
+  claim if succeeds {
+    is_left_alone(result, id, piece)
+      or not is_seated(layout.cartridge, piece)
+      or is_in_the_way(layout.pieces, id, piece)
+  }
+
+  claim if succeeds {
+    every other_id, other in layout.pieces {
+      other_id == id
+        or is_left_alone(result, other_id, other)
+        or (piece.is_pinned() and piece.overlaps(other))
+    }
+  }
+
   has_room = piece.sits_in(layout.cartridge)
     and layout.pieces.all((other_id, other) => other_id == id or not piece.overlaps(other))
   newcomer = if has_room { piece } else { piece.lifted() }
@@ -30,15 +50,31 @@ pub fn with_piece(layout: Layout, id: Id, piece: Piece) -> Layout fails Fault {
 
 // Removes a piece, along with every read of it and call to it.
 pub fn without_piece(layout: Layout, id: Id) -> Layout fails Fault {
-  claim if succeeds { not result.pieces.has(id) }
+  claim never fails
+  claim if succeeds {
+    not result.pieces.has(id) and result.cartridge == layout.cartridge
+  }
+
   claim if succeeds {
     every other_id, other in layout.pieces {
       other_id == id or result.pieces.get(other_id)?.spot == other.spot
     }
   }
 
+  claim if succeeds {
+    every kept, now in result.pieces {
+      layout.pieces.get(kept) is some(was) and is_unlinked(was, now, id)
+    }
+  }
+
   var pieces = Pieces()
   for other_id, other in layout.pieces {
+    invariant every kept, now in pieces {
+      kept != id and layout.pieces.get(kept) is some(was) and is_unlinked(was, now, id)
+    }
+
+    invariant every kept, _ in layout.pieces { kept == id or _rest.has(kept) or pieces.has(kept) }
+
     if other_id == id { continue }
     pieces[other_id] = Piece {
       ..other,
@@ -47,7 +83,31 @@ pub fn without_piece(layout: Layout, id: Id) -> Layout fails Fault {
     }
   }
 
+  prove every kept, now in pieces {
+    every target in now.reads { target != id and layout.pieces[kept].reads.has(target) }
+  }
+
+  prove every kept, now in pieces {
+    every call in now.calls { call.callee != id and layout.pieces[kept].calls.has(call) }
+  }
+
+  prove every kept, was in layout.pieces {
+    kept == id
+      or (pieces.has(kept) and pieces[kept].kind == was.kind and pieces[kept].spot == was.spot)
+  }
+
+  prove every _, now in pieces { is_seated(layout.cartridge, now) }
+  prove every kept, now in pieces { stands_apart(pieces, kept, now) }
+  prove every _, now in pieces { has_sound_links(pieces, now) }
+  prove every _, now in pieces { sees_its_data(layout.cartridge, pieces, now) }
   Layout.of(layout.cartridge, pieces)
+}
+
+// It has lost its links to `gone`, and nothing else.
+pub spec fn is_unlinked(was: Piece, now: Piece, gone: Id) -> Bool {
+  now == Piece { ..was, reads: now.reads, calls: now.calls }
+    and now.reads == was.reads.filter(target => target != gone)
+    and now.calls == was.calls.filter(call => call.callee != gone)
 }
 
 pub fn with_cartridge(layout: Layout, cartridge: Cartridge) -> Layout fails Fault {
@@ -55,6 +115,14 @@ pub fn with_cartridge(layout: Layout, cartridge: Cartridge) -> Layout fails Faul
   claim if succeeds {
     every id, piece in layout.pieces { stays_or_waits(result.pieces, id, piece) }
   }
+
+  claim if succeeds {
+    every id, piece in layout.pieces {
+      is_left_alone(result, id, piece) or not is_seated(cartridge, piece)
+    }
+  }
+
+  claim if succeeds { adds_nothing(layout.pieces, result.pieces) }
 
   settle(cartridge, lift_where(layout.pieces, (_, piece) => not piece.sits_in(cartridge)))
 }
@@ -64,6 +132,18 @@ pub fn with_cartridge(layout: Layout, cartridge: Cartridge) -> Layout fails Faul
 pub fn salvage(cartridge: Cartridge, pieces: Pieces) -> Layout fails Fault {
   claim if succeeds {
     every id, piece in pieces { stays_or_waits(result.pieces, id, piece) }
+  }
+
+  claim if succeeds {
+    every id, piece in pieces {
+      is_left_alone(result, id, piece)
+        or not is_seated(cartridge, piece)
+        or is_in_the_way(pieces, id, piece)
+    }
+  }
+
+  claim if succeeds {
+    result.cartridge == cartridge and adds_nothing(pieces, result.pieces)
   }
 
   seated = lift_where(pieces, (_, piece) => not piece.sits_in(cartridge))
@@ -113,6 +193,28 @@ pub spec fn stays_or_waits(pieces: Pieces, id: Id, piece: Piece) -> Bool {
   now == piece or (piece.spot is :packed(place) and now == Piece { ..piece, spot: :waiting(place) })
 }
 
+// The piece is just as it was, unless rule 3 wouldn't let it be: it's code that couldn't see its
+// data from there, or data that some pinned code couldn't see there.
+pub spec fn is_left_alone(after: Layout, id: Id, piece: Piece) -> Bool {
+  after.pieces.get(id) == piece
+    or not sees_its_data(after.cartridge, after.pieces, piece)
+    or any _, code in after.pieces {
+      code.reads.has(id)
+        and code.spot is :pinned(here)
+        and piece.place() is some(there)
+        and there.bank != here.bank
+        and there.bank >= after.cartridge.fixed_count
+    }
+}
+
+pub spec fn is_in_the_way(pieces: Pieces, id: Id, piece: Piece) -> Bool {
+  any other_id, other in pieces { other_id != id and piece.overlaps(other) }
+}
+
+pub spec fn adds_nothing(before: Pieces, after: Pieces) -> Bool {
+  every id, _ in after { before.has(id) }
+}
+
 // Lifts the data that pinned code can't see, and then the code that can't see its data.
 fn settle(cartridge: Cartridge, pieces: Pieces) -> Layout fails Fault {
   claim if succeeds { result.cartridge == cartridge }
@@ -120,16 +222,49 @@ fn settle(cartridge: Cartridge, pieces: Pieces) -> Layout fails Fault {
     every id, piece in pieces { stays_or_waits(result.pieces, id, piece) }
   }
 
-  pinned = pieces.values().filter(piece => piece.is_pinned())
-  hidden = pinned.flat_map(code => unseen_data(cartridge, pieces, code))
+  claim if succeeds {
+    every id, piece in pieces { is_left_alone(result, id, piece) }
+  }
+
+  claim if succeeds { adds_nothing(pieces, result.pieces) }
+
+  hidden = hidden_from_pins(cartridge, pieces)
   rest = lift_where(pieces, (id, _) => hidden.has(id))
-  Layout.of(
-    cartridge,
-    lift_where(rest, (_, code) => not unseen_data(cartridge, rest, code).is_empty()),
-  )
+  settled = lift_where(rest, (_, code) => not unseen_data(cartridge, rest, code).is_empty())
+  prove every id, code in pieces {
+    if code.is_pinned() { settled.get(id) == code }
+  }
+
+  prove every id, piece in pieces { stays_or_waits(settled, id, piece) }
+  Layout.of(cartridge, settled)
+}
+
+fn hidden_from_pins(cartridge: Cartridge, pieces: Pieces) -> List<Id> {
+  claim every id in result {
+    any _, code in pieces {
+      code.is_pinned() and code.reads.has(id) and is_hidden_from(cartridge, code, pieces.get(id))
+    }
+  }
+
+  claim every _, code in pieces {
+    every id in code.reads {
+      if code.is_pinned() and is_hidden_from(cartridge, code, pieces.get(id)) { result.has(id) }
+    }
+  }
+
+  var hidden = List<Id>()
+  for _, code in pieces {
+    if code.is_pinned() { hidden.append(unseen_data(cartridge, pieces, code)) }
+  }
+
+  hidden
 }
 
 fn unseen_data(cartridge: Cartridge, pieces: Pieces, code: Piece) -> List<Id> {
+  claim every id: Id {
+    result.has(id) == (code.reads.has(id) and is_hidden_from(cartridge, code, pieces.get(id)))
+  }
+
   here = code.place() else return []
   code.reads.filter(id => {
     there = pieces.get(id)?.place() else return true
@@ -137,8 +272,19 @@ fn unseen_data(cartridge: Cartridge, pieces: Pieces, code: Piece) -> List<Id> {
   })
 }
 
+spec fn is_hidden_from(cartridge: Cartridge, code: Piece, target: Piece?) -> Bool {
+  here = code.place() else return false
+  there = target?.place() else return true
+  there.bank != here.bank and there.bank >= cartridge.fixed_count
+}
+
 fn lift_where(pieces: Pieces, is_disturbed: fn(Id, Piece) -> Bool) -> Pieces {
   claim every id, piece in pieces { stays_or_waits(result, id, piece) }
+  claim every id, piece in pieces {
+    result.get(id) == if is_disturbed(id, piece) { piece.lifted() } else { piece }
+  }
+
+  claim adds_nothing(pieces, result)
 
   var after = Pieces()
   for id, piece in pieces {
