@@ -1,6 +1,7 @@
 // Packing. The search proposes, and the rules decide.
-import ../rules/edits { is_rearrangement, rearranged }
+import ../rules/edits { rearranged }
 import ../rules/layout { Layout }
+import ../rules/promises { is_rearrangement }
 import ./placing { Goal }
 import ./search
 

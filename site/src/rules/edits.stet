@@ -2,8 +2,14 @@
 // is lifted off the cartridge, to wait for the next repack. A pinned piece can't be lifted, so an
 // edit that would disturb one is refused.
 import ./cartridge { Cartridge, Place }
-import ./layout { Fault, Layout, has_sound_links, is_seated, sees_its_data, stands_apart }
+import ./layout {
+  Fault, Layout, has_sound_links, is_seated, keeps_rules, sees_its_data, stands_apart,
+}
 import ./piece { Id, Piece, Pieces }
+import ./promises {
+  adds_nothing, is_acceptable, is_hidden_from, is_in_the_way, is_left_alone, is_rearrangement,
+  is_unlinked, loose_pieces_are_in_sight, loose_pieces_fit, stays_or_waits,
+}
 
 pub fn unused_id(layout: Layout) -> Id {
   claim not layout.pieces.has(result)
@@ -13,6 +19,10 @@ pub fn unused_id(layout: Layout) -> Id {
 
 // Adds a piece, or replaces the one that has this id.
 pub fn with_piece(layout: Layout, id: Id, piece: Piece) -> Layout fails Fault {
+  claim if fails {
+    not is_acceptable(layout.cartridge, replaced(layout.pieces, id, piece))
+  }
+
   claim if succeeds { stays_or_waits(result.pieces, id, piece) }
   claim if succeeds {
     every other_id, other in layout.pieces {
@@ -42,10 +52,20 @@ pub fn with_piece(layout: Layout, id: Id, piece: Piece) -> Layout fails Fault {
 
   has_room = piece.sits_in(layout.cartridge)
     and layout.pieces.all((other_id, other) => other_id == id or not piece.overlaps(other))
-  newcomer = if has_room { piece } else { piece.lifted() }
-  var pieces = lift_where(layout.pieces, (_, other) => newcomer.overlaps(other))
-  pieces[id] = newcomer
-  settle(layout.cartridge, pieces)
+  wanted = replaced(layout.pieces, id, piece)
+  apart = lift_where(wanted, (other_id, other) => if other_id == id {
+    not has_room
+  } else {
+    piece.is_pinned() and piece.overlaps(other)
+  })
+
+  proof promises.lifting_adds_no_cause(layout.cartridge, wanted, apart)
+  settle(layout.cartridge, apart)
+}
+
+fn replaced(take pieces: Pieces, id: Id, piece: Piece) -> Pieces {
+  pieces[id] = piece
+  pieces
 }
 
 // Removes a piece, along with every read of it and call to it.
@@ -103,14 +123,8 @@ pub fn without_piece(layout: Layout, id: Id) -> Layout fails Fault {
   Layout.of(layout.cartridge, pieces)
 }
 
-// It has lost its links to `gone`, and nothing else.
-pub spec fn is_unlinked(was: Piece, now: Piece, gone: Id) -> Bool {
-  now == Piece { ..was, reads: now.reads, calls: now.calls }
-    and now.reads == was.reads.filter(target => target != gone)
-    and now.calls == was.calls.filter(call => call.callee != gone)
-}
-
 pub fn with_cartridge(layout: Layout, cartridge: Cartridge) -> Layout fails Fault {
+  claim if fails { not is_acceptable(cartridge, layout.pieces) }
   claim if succeeds { result.cartridge == cartridge }
   claim if succeeds {
     every id, piece in layout.pieces { stays_or_waits(result.pieces, id, piece) }
@@ -124,12 +138,15 @@ pub fn with_cartridge(layout: Layout, cartridge: Cartridge) -> Layout fails Faul
 
   claim if succeeds { adds_nothing(layout.pieces, result.pieces) }
 
-  settle(cartridge, lift_where(layout.pieces, (_, piece) => not piece.sits_in(cartridge)))
+  seated = lift_where(layout.pieces, (_, piece) => not piece.sits_in(cartridge))
+  proof promises.lifting_adds_no_cause(cartridge, layout.pieces, seated)
+  settle(cartridge, seated)
 }
 
 // Makes a layout from pieces that may not keep the rules, as when a file has been edited by hand.
 // Of two that overlap, the lower one is taken to have grown, and waits unless it's pinned.
 pub fn salvage(cartridge: Cartridge, pieces: Pieces) -> Layout fails Fault {
+  claim if fails { not is_acceptable(cartridge, pieces) }
   claim if succeeds {
     every id, piece in pieces { stays_or_waits(result.pieces, id, piece) }
   }
@@ -151,6 +168,16 @@ pub fn salvage(cartridge: Cartridge, pieces: Pieces) -> Layout fails Fault {
     seated,
     (id, piece) => seated.any((other_id, other) => other_id != id and gives_way(piece, other)),
   )
+  prove every id, piece in pieces {
+    if is_in_the_way(seated, id, piece) { is_in_the_way(pieces, id, piece) }
+  }
+
+  prove every id, piece in pieces {
+    apart.get(id) == piece or not is_seated(cartridge, piece) or is_in_the_way(seated, id, piece)
+  }
+
+  proof promises.lifting_adds_no_cause(cartridge, pieces, seated)
+  proof promises.lifting_adds_no_cause(cartridge, seated, apart)
   settle(cartridge, apart)
 }
 
@@ -176,47 +203,10 @@ pub fn rearranged(layout: Layout, places: Map<Id, Place>) -> Layout fails Fault 
   Layout.of(layout.cartridge, pieces)
 }
 
-// The same game on the same cartridge, with the same pins at the same addresses.
-pub spec fn is_rearrangement(before: Layout, after: Layout) -> Bool {
-  after.cartridge == before.cartridge
-    and (every id, _ in after.pieces { before.pieces.has(id) })
-    and every id, piece in before.pieces {
-      after.pieces.get(id) is some(now)
-        and now == Piece { ..piece, spot: now.spot }
-        and if piece.spot is :pinned(_) or now.spot is :pinned(_) { now.spot == piece.spot }
-    }
-}
-
-// The piece is just as it was, or else it had no pin and is now waiting.
-pub spec fn stays_or_waits(pieces: Pieces, id: Id, piece: Piece) -> Bool {
-  now = pieces.get(id) else return false
-  now == piece or (piece.spot is :packed(place) and now == Piece { ..piece, spot: :waiting(place) })
-}
-
-// The piece is just as it was, unless rule 3 wouldn't let it be: it's code that couldn't see its
-// data from there, or data that some pinned code couldn't see there.
-pub spec fn is_left_alone(after: Layout, id: Id, piece: Piece) -> Bool {
-  after.pieces.get(id) == piece
-    or not sees_its_data(after.cartridge, after.pieces, piece)
-    or any _, code in after.pieces {
-      code.reads.has(id)
-        and code.spot is :pinned(here)
-        and piece.place() is some(there)
-        and there.bank != here.bank
-        and there.bank >= after.cartridge.fixed_count
-    }
-}
-
-pub spec fn is_in_the_way(pieces: Pieces, id: Id, piece: Piece) -> Bool {
-  any other_id, other in pieces { other_id != id and piece.overlaps(other) }
-}
-
-pub spec fn adds_nothing(before: Pieces, after: Pieces) -> Bool {
-  every id, _ in after { before.has(id) }
-}
-
 // Lifts the data that pinned code can't see, and then the code that can't see its data.
 fn settle(cartridge: Cartridge, pieces: Pieces) -> Layout fails Fault {
+  proved require loose_pieces_fit(cartridge, pieces)
+  claim if fails { not is_acceptable(cartridge, pieces) }
   claim if succeeds { result.cartridge == cartridge }
   claim if succeeds {
     every id, piece in pieces { stays_or_waits(result.pieces, id, piece) }
@@ -236,6 +226,13 @@ fn settle(cartridge: Cartridge, pieces: Pieces) -> Layout fails Fault {
   }
 
   prove every id, piece in pieces { stays_or_waits(settled, id, piece) }
+  proof promises.lifting_adds_no_cause(cartridge, pieces, settled)
+  prove loose_pieces_fit(cartridge, settled)
+  prove if is_acceptable(cartridge, settled) { loose_pieces_are_in_sight(cartridge, settled) }
+  prove if is_acceptable(cartridge, settled) { keeps_rules(cartridge, settled) } by {
+    promises.nothing_else_is_wrong(cartridge, settled)
+  }
+
   Layout.of(cartridge, settled)
 }
 
@@ -270,12 +267,6 @@ fn unseen_data(cartridge: Cartridge, pieces: Pieces, code: Piece) -> List<Id> {
     there = pieces.get(id)?.place() else return true
     not cartridge.sees(here.bank, there.bank)
   })
-}
-
-spec fn is_hidden_from(cartridge: Cartridge, code: Piece, target: Piece?) -> Bool {
-  here = code.place() else return false
-  there = target?.place() else return true
-  there.bank != here.bank and there.bank >= cartridge.fixed_count
 }
 
 fn lift_where(pieces: Pieces, is_disturbed: fn(Id, Piece) -> Bool) -> Pieces {

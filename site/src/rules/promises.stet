@@ -1,0 +1,134 @@
+// What the claims in edits.stet promise. None of this runs.
+import ./cartridge { Cartridge }
+import ./layout { Layout, has_sound_links, is_seated, keeps_rules, sees_its_data, stands_apart }
+import ./piece { Id, Piece, Pieces }
+
+// The same game on the same cartridge, with the same pins at the same addresses.
+pub spec fn is_rearrangement(before: Layout, after: Layout) -> Bool {
+  after.cartridge == before.cartridge
+    and (every id, _ in after.pieces { before.pieces.has(id) })
+    and every id, piece in before.pieces {
+      after.pieces.get(id) is some(now)
+        and now == Piece { ..piece, spot: now.spot }
+        and if piece.spot is :pinned(_) or now.spot is :pinned(_) { now.spot == piece.spot }
+    }
+}
+
+// The piece is just as it was, or else it had no pin and is now waiting.
+pub spec fn stays_or_waits(pieces: Pieces, id: Id, piece: Piece) -> Bool {
+  now = pieces.get(id) else return false
+  now == piece or (piece.spot is :packed(place) and now == Piece { ..piece, spot: :waiting(place) })
+}
+
+// The piece is just as it was, unless rule 3 wouldn't let it be: it's code that couldn't see its
+// data from there, or data that some pinned code couldn't see there.
+pub spec fn is_left_alone(after: Layout, id: Id, piece: Piece) -> Bool {
+  after.pieces.get(id) == piece
+    or not sees_its_data(after.cartridge, after.pieces, piece)
+    or any _, code in after.pieces {
+      code.reads.has(id)
+        and code.spot is :pinned(here)
+        and piece.place() is some(there)
+        and there.bank != here.bank
+        and there.bank >= after.cartridge.fixed_count
+    }
+}
+
+pub spec fn is_in_the_way(pieces: Pieces, id: Id, piece: Piece) -> Bool {
+  any other_id, other in pieces { other_id != id and piece.overlaps(other) }
+}
+
+pub spec fn adds_nothing(before: Pieces, after: Pieces) -> Bool {
+  every id, _ in after { before.has(id) }
+}
+
+// It has lost its links to `gone`, and nothing else.
+pub spec fn is_unlinked(was: Piece, now: Piece, gone: Id) -> Bool {
+  now == Piece { ..was, reads: now.reads, calls: now.calls }
+    and now.reads == was.reads.filter(target => target != gone)
+    and now.calls == was.calls.filter(call => call.callee != gone)
+}
+
+// The code is placed, and its target is waiting or in some other switchable bank.
+pub spec fn is_hidden_from(cartridge: Cartridge, code: Piece, target: Piece?) -> Bool {
+  here = code.place() else return false
+  there = target?.place() else return true
+  there.bank != here.bank and there.bank >= cartridge.fixed_count
+}
+
+// The only causes to refuse an edit are a wrong link, a name that's taken, and pins that would
+// break a rule even if every other piece waited.
+pub spec fn is_acceptable(cartridge: Cartridge, pieces: Pieces) -> Bool {
+  opaque
+  every id, piece in pieces {
+    has_sound_links(pieces, piece)
+      and (not piece.is_pinned() or is_seated(cartridge, piece))
+      and every other_id, other in pieces {
+        other_id == id or not clashes(cartridge, piece, other_id, other)
+      }
+  }
+}
+
+spec fn clashes(cartridge: Cartridge, piece: Piece, other_id: Id, other: Piece) -> Bool {
+  is_unseen = piece.reads.has(other_id) and is_hidden_from(cartridge, piece, other)
+  piece.name == other.name
+    or (piece.is_pinned() and other.is_pinned() and (piece.overlaps(other) or is_unseen))
+}
+
+pub proof fn lifting_adds_no_cause(cartridge: Cartridge, before: Pieces, after: Pieces) {
+  require adds_nothing(before, after)
+    and every id, piece in before { stays_or_waits(after, id, piece) }
+  claim if is_acceptable(cartridge, before) { is_acceptable(cartridge, after) }
+
+  prove every id, now in after {
+    before.has(id)
+      and now.name == before[id].name
+      and now.kind == before[id].kind
+      and now.reads == before[id].reads
+      and now.calls == before[id].calls
+      and (not now.is_pinned() or now == before[id])
+  }
+
+  prove every id, was in before { after.has(id) and after[id].kind == was.kind }
+
+  if is_acceptable(cartridge, before) {
+    prove every _, now in after { has_sound_links(after, now) }
+    prove every _, now in after { not now.is_pinned() or is_seated(cartridge, now) }
+    prove every id, now in after {
+      every other_id, other in after {
+        other_id == id or not clashes(cartridge, now, other_id, other)
+      }
+    }
+  }
+}
+
+// Each piece that could be lifted has room where it is.
+pub spec fn loose_pieces_fit(cartridge: Cartridge, pieces: Pieces) -> Bool {
+  every id, piece in pieces {
+    if piece.spot is :packed(_) {
+      is_seated(cartridge, piece) and not is_in_the_way(pieces, id, piece)
+    }
+  }
+}
+
+// Only a pin keeps code apart from its data, and never from data that could be lifted.
+pub spec fn loose_pieces_are_in_sight(cartridge: Cartridge, pieces: Pieces) -> Bool {
+  every _, code in pieces {
+    every id in code.reads {
+      if is_hidden_from(cartridge, code, pieces.get(id)) {
+        code.is_pinned() and pieces.get(id)?.spot is not some(:packed(_))
+      }
+    }
+  }
+}
+
+pub proof fn nothing_else_is_wrong(cartridge: Cartridge, pieces: Pieces) {
+  require is_acceptable(cartridge, pieces)
+  require loose_pieces_fit(cartridge, pieces) and loose_pieces_are_in_sight(cartridge, pieces)
+  claim keeps_rules(cartridge, pieces)
+
+  prove every _, piece in pieces { has_sound_links(pieces, piece) }
+  prove every _, piece in pieces { is_seated(cartridge, piece) }
+  prove every id, piece in pieces { stands_apart(pieces, id, piece) }
+  prove every _, piece in pieces { sees_its_data(cartridge, pieces, piece) }
+}
