@@ -2,6 +2,7 @@
 import ../rules/edits { rearranged }
 import ../rules/layout { Layout }
 import ../rules/promises { is_rearrangement }
+import ../rules/switching { switches, switches_in_play }
 import ./placing { Goal }
 import ./search
 
@@ -10,7 +11,25 @@ const usual_rounds = 18_000
 // Another seed tries other packings, so packing again may find a better one.
 pub fn pack(layout: Layout, goal: Goal, seed: Int = 0, rounds: u16 = usual_rounds) -> Layout {
   claim is_rearrangement(layout, result)
+  claim every id, piece in layout.pieces {
+    piece.spot is :waiting(_) or result.pieces[id].place() is not none
+  }
+
+  // A game that fits is only changed to save switches.
+  claim if layout.is_complete() {
+    result == layout or switches_in_play(result) < switches_in_play(layout)
+  }
 
   places = search.propose(layout, goal, rounds, seed) else return layout
-  rearranged(layout, places) catch _ { panic("the search proposed a layout that breaks a rule") }
+  packed = rearranged(layout, places) catch _ {
+    panic("the search proposed a layout that breaks a rule")
+  }
+
+  if is_setback(layout, packed) { panic("the search proposed a layout that's worse") }
+  packed
+}
+
+fn is_setback(before: Layout, after: Layout) -> Bool {
+  before.pieces.any((id, piece) => not piece.is_waiting() and after.pieces[id].is_waiting())
+    or (before.is_complete() and after != before and switches(after) >= switches(before))
 }

@@ -1,7 +1,7 @@
 import random
 import ../rules/cartridge { Cartridge }
 import ../rules/generated { any_cartridge, any_edit }
-import ../rules/piece { Piece }
+import ../rules/piece { Piece, Spot }
 import ../rules/samples { art, at, code, layout_of, pin, small, spots, was_at }
 import ../rules/switching { switches }
 import ./report { Move, Report }
@@ -42,6 +42,18 @@ test "a placed piece isn't thrown out for a larger one" {
     two,
   )
   expect pack(layout, :fewest_switches).waiting() == [2]
+}
+
+fn caller_and_callee(callee: Spot) -> Layout {
+  layout_of([code("caller", 1, at(1, 1024), calls: [(1, 5)]), code("callee", 1, callee)])
+}
+
+test "the check refuses a piece taken off, more switches, or a move that saves none" {
+  (near, far) = (caller_and_callee(at(1, 1025)), caller_and_callee(at(2, 1024)))
+  waiting = caller_and_callee(was_at(2, 1024))
+  expect is_setback(far, waiting) and is_setback(near, far)
+  expect is_setback(far, caller_and_callee(at(3, 1024)))
+  expect not (is_setback(far, near) or is_setback(far, far) or is_setback(waiting, far))
 }
 
 test "there may be nothing to pack" {
