@@ -22,7 +22,7 @@ pub action repack(goal: Goal) {
 
   // A small game packs at once, and without this pause a press might seem to have done nothing.
   await sleep(200ms)
-  if project.current != before {
+  if project.newest() != before {
     toasts.show("The project changed while it was being packed, so pack it again.", kind: :warning)
     return
   }

@@ -31,6 +31,24 @@ pub live waiting = @current.waiting()
 pub live can_undo = @history.can_undo()
 pub live can_redo = @history.can_redo()
 
+// A tab misses the saves that other tabs make while it's frozen or in the back/forward cache. So a
+// change starts from here, and not from `current`, or it could erase their work.
+pub fn newest() -> Layout {
+  @store.read_again()
+  @current
+}
+
+// An edit was chosen from what the page showed, so it's refused if that was out of date.
+fn as_shown() -> Layout fails Mistake {
+  shown = copy @current
+  now = newest()
+  if now != shown {
+    fail Mistake { message: "The project was changed in another tab, so try that again." }
+  }
+
+  now
+}
+
 pub fn change_to(next: Layout) {
   if next == @current { return }
   @history.record(@current)
@@ -38,30 +56,31 @@ pub fn change_to(next: Layout) {
 }
 
 pub fn step_back() {
-  var earlier = copy @current
+  var earlier = newest()
   if @history.undo(edit earlier) { @store.set(Stored { layout: earlier }) }
 }
 
 pub fn step_forward() {
-  var later = copy @current
+  var later = newest()
   if @history.redo(edit later) { @store.set(Stored { layout: later }) }
 }
 
 // Adds a piece, or replaces the one that has this id.
 pub fn put(id: Id, piece: Piece) fails Mistake {
-  next = edits.with_piece(@current, id, piece) catch fault {
-    fail Mistake { message: explain(fault) }
-  }
+  now = as_shown()
+  next = edits.with_piece(now, id, piece) catch fault { fail Mistake { message: explain(fault) } }
 
   change_to(next)
 }
 
-pub fn remove(id: Id) {
-  change_to(edits.without_piece(@current, id) catch _ { panic("a removal breaks no rule") })
+pub fn remove(id: Id) fails Mistake {
+  now = as_shown()
+  change_to(edits.without_piece(now, id) catch _ { panic("a removal breaks no rule") })
 }
 
 pub fn set_cartridge(cartridge: Cartridge) fails Mistake {
-  next = edits.with_cartridge(@current, cartridge) catch fault {
+  now = as_shown()
+  next = edits.with_cartridge(now, cartridge) catch fault {
     fail Mistake { message: explain(fault) }
   }
 

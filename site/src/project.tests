@@ -1,4 +1,4 @@
-import test_tabs { css, open_tab }
+import test_tabs { BrowserTab, css, open_tab }
 import ./visit { figures, open_game, pack_with, problem, resize, select, status, whereabouts }
 
 with test_tabs
@@ -91,4 +91,56 @@ test "code that goes back to its old address isn't reported as moved" {
   resize(tab, "cave_map", "600")
   pack_with(tab, "Fit in")
   expect tab.texts(css("#moves li")) == ["cave_map 1:$0658 → 1:$04C8"]
+}
+
+// Another tab pins physics, and this one misses that, as it would if it were frozen.
+fn miss_a_pin(tab: BrowserTab) {
+  pinned = visit.tiny_game.replace("physics 300 at 2:$0400", "physics 300 pinned 3:$0500")
+  tab.store(:local, "project", visit.as_saved(pinned), is_heard: false)
+}
+
+fn expect_missed_pin(tab: BrowserTab) {
+  tab.reload()
+  select(tab, "physics")
+  expect whereabouts(tab) == "Pinned in bank 3 at $0500–$062B"
+}
+
+test "a tab that missed another's pin doesn't erase it" {
+  set_time_limit(120s)
+  button = each("Resize", "Pin here", "Delete", "Pack", "Undo", "Redo")
+  tab = open_game()
+  for size in ["150", "140"] { resize(tab, "cave", size) }
+  tab.click("Undo")
+  tab.type("New size", "100")
+  miss_a_pin(tab)
+  pack_with(tab, button)
+  expect figures(tab)[1] == "2,212"
+  expect_missed_pin(tab)
+}
+
+test "a form that missed another tab's pin says so, and can then be saved" {
+  set_time_limit(120s)
+  (button, field, typed) = each(("4 × 1K banks", "Number of banks", "5"), ("Edit", "Name", "den"))
+  tab = open_game()
+  select(tab, "cave")
+  tab.click(button)
+  tab.type(field, typed)
+  miss_a_pin(tab)
+  tab.click("Save")
+  expect problem(tab) == "The project was changed in another tab, so try that again."
+  tab.click("Save")
+  expect tab.count(css("dialog")) == 0
+  expect_missed_pin(tab)
+}
+
+test "text doesn't replace a change that this tab missed without a warning" {
+  set_time_limit(120s)
+  tab = open_game()
+  tab.click("Project")
+  tab.click("Edit, open or save as text…")
+  tab.type("Project text", visit.tiny_game.replace("song", "tune"))
+  miss_a_pin(tab)
+  tab.click("Save")
+  expect problem(tab).starts_with("The project has changed")
+  expect_missed_pin(tab)
 }

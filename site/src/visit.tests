@@ -24,10 +24,14 @@ pub const tiny_game = """
 
   """
 
+// A project as the page keeps it in the browser's storage.
+pub fn as_saved(text: Str) -> Text {
+  "\{\"layout\":{json.encode(project_text.read(text).stand_in())}}"
+}
+
 pub fn open_game(text: Str = tiny_game) -> BrowserTab {
   tab = open_tab("/")
-  saved = json.encode(project_text.read(text).stand_in())
-  tab.store(:local, "project", "\{\"layout\":{saved}}")
+  tab.store(:local, "project", as_saved(text))
   tab.reload()
   tab
 }

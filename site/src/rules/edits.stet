@@ -192,7 +192,9 @@ fn gives_way(piece: Piece, other: Piece) -> Bool {
 pub fn rearranged(layout: Layout, places: Map<Id, Place>) -> Layout fails Fault {
   claim if succeeds { is_rearrangement(layout, result) }
   claim if succeeds {
-    every id, piece in layout.pieces { piece.is_pinned() or result.pieces[id].place() == places.get(id) }
+    every id, piece in layout.pieces {
+      piece.is_pinned() or result.pieces[id].place() == places.get(id)
+    }
   }
 
   var pieces = Pieces()

@@ -13,8 +13,8 @@ pub view PieceButtons(id: Id, piece: Piece) {
   }
 
   fn delete() {
-    toasts.show("Deleted {piece.name}. Undo brings it back.")
     project.remove(id)
+    toasts.show("Deleted {piece.name}. Undo brings it back.")
   }
 
   <div class="tools">
@@ -33,7 +33,9 @@ pub view PieceButtons(id: Id, piece: Piece) {
     <button class="small" on.click={dialogs.open(:piece(id))}>
       <Icon name={icons.pencil}/>"Edit"
     </button>
-    <button class="small" on.click={delete()}><Icon name={icons.trash}/>"Delete"</button>
+    <button class="small" on.click={delete() catch e { toasts.show(e.message, kind: :warning) }}>
+      <Icon name={icons.trash}/>"Delete"
+    </button>
   </div>
 }
 

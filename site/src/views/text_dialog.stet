@@ -15,7 +15,7 @@ pub view TextDialog() {
 
   fn save() {
     next = project_text.read(@text)
-    if project.current != @last_seen {
+    if project.newest() != @last_seen {
       @last_seen = project.current
       fail Unreadable {
         message: "The project has changed since this opened. Save again to replace it.",

@@ -74,7 +74,8 @@ view ProjectMenu() {
 action start_over(next: Layout) {
   skip if running
 
-  has_work = not project.current.pieces.is_empty() and project.current != example.game()
+  now = project.newest()
+  has_work = not now.pieces.is_empty() and now != example.game()
   detail = "Undo can bring it back until you leave the page."
   if has_work
       and not await dialog.confirm("Replace this project?", detail: detail, accept: "Replace") {
