@@ -22,11 +22,10 @@ pub action repack(goal: Goal) {
 
   // A small game packs at once, and without this pause a press might seem to have done nothing.
   await sleep(200ms)
-  if project.newest() != before {
+  project.accept_packing(before, after) catch _ {
     toasts.show("The project changed while it was being packed, so pack it again.", kind: :warning)
     return
   }
 
-  project.change_to(after)
   @latest = Report { before, after }
 }

@@ -5,10 +5,11 @@ import storage
 import extra/undo
 import ./example
 import ./rules/bank_map { map_banks }
-import ./rules/cartridge { Cartridge }
+import ./rules/cartridge { Cartridge, Place }
 import ./rules/edits
 import ./rules/layout { Layout }
-import ./rules/piece { Id, Piece }
+import ./rules/piece { ByteCount, Id, Piece }
+import ./rules/promises { keeps_pins }
 import ./rules/switching
 import ./words/entries { Mistake }
 import ./words/faults { explain }
@@ -38,21 +39,35 @@ pub fn newest() -> Layout {
   @current
 }
 
-// An edit was chosen from what the page showed, so it's refused if that was out of date.
-fn as_shown() -> Layout fails Mistake {
-  shown = copy @current
-  now = newest()
-  if now != shown {
+// A new layout comes by one of the next three functions, or by Undo or Redo. app.stet says who may
+// use those that can change a pin.
+fn change_around_pins(before: Layout, after: Layout) fails Mistake {
+  proved require keeps_pins(before, after, none)
+
+  save(before, after)
+}
+
+fn change_piece(id: Id, before: Layout, after: Layout) fails Mistake {
+  proved require keeps_pins(before, after, id)
+
+  save(before, after)
+}
+
+pub fn replace_with(next: Layout) { record(newest(), next) }
+
+// A change that was worked out from some other layout could undo what has happened since.
+fn save(before: Layout, after: Layout) fails Mistake {
+  if newest() != before {
     fail Mistake { message: "The project was changed in another tab, so try that again." }
   }
 
-  now
+  record(before, after)
 }
 
-pub fn change_to(next: Layout) {
-  if next == @current { return }
-  @history.record(@current)
-  @store.set(Stored { layout: next })
+fn record(before: Layout, after: Layout) {
+  if after == before { return }
+  @history.record(before)
+  @store.set(Stored { layout: after })
 }
 
 pub fn step_back() {
@@ -65,24 +80,56 @@ pub fn step_forward() {
   if @history.redo(edit later) { @store.set(Stored { layout: later }) }
 }
 
-// Adds a piece, or replaces the one that has this id.
+// Adds a piece, or replaces the one that has this id, along with its pin.
 pub fn put(id: Id, piece: Piece) fails Mistake {
-  now = as_shown()
-  next = edits.with_piece(now, id, piece) catch fault { fail Mistake { message: explain(fault) } }
-
-  change_to(next)
+  now = copy @current
+  change_piece(id, now, with_piece(now, id, piece))
 }
 
 pub fn remove(id: Id) fails Mistake {
-  now = as_shown()
-  change_to(edits.without_piece(now, id) catch _ { panic("a removal breaks no rule") })
+  now = copy @current
+  change_piece(id, now, edits.without_piece(now, id) catch _ { panic("a removal breaks no rule") })
+}
+
+pub fn unpin(id: Id) fails Mistake {
+  now = copy @current
+  piece = now.pieces.get(id) else return
+  :pinned(place) = piece.spot else return
+  change_piece(id, now, with_piece(now, id, Piece { ..piece, spot: :packed(place) }))
+}
+
+// A piece that's already pinned is left where it is.
+pub fn pin(id: Id, place: Place) fails Mistake {
+  now = copy @current
+  piece = now.pieces.get(id) else return
+  if piece.is_pinned() { return }
+  change_around_pins(now, with_piece(now, id, Piece { ..piece, spot: :pinned(place) }))
+}
+
+pub fn set_size(id: Id, size: ByteCount) fails Mistake {
+  now = copy @current
+  piece = now.pieces.get(id) else return
+  change_around_pins(now, with_piece(now, id, Piece { ..piece, size }))
 }
 
 pub fn set_cartridge(cartridge: Cartridge) fails Mistake {
-  now = as_shown()
+  now = copy @current
   next = edits.with_cartridge(now, cartridge) catch fault {
     fail Mistake { message: explain(fault) }
   }
 
-  change_to(next)
+  change_around_pins(now, next)
+}
+
+// A packing comes back from the worker, so its pins are checked again here.
+pub fn accept_packing(before: Layout, after: Layout) fails Mistake {
+  has_same_pins = before.pieces.all(
+    (id, piece) => not piece.is_pinned() or after.pieces.get(id)?.spot == piece.spot
+  )
+  if not has_same_pins { panic("a packing moved a pin") }
+  change_around_pins(before, after)
+}
+
+fn with_piece(layout: Layout, id: Id, piece: Piece) -> Layout fails Mistake {
+  edits.with_piece(layout, id, piece) catch fault { fail Mistake { message: explain(fault) } }
 }

@@ -14,6 +14,13 @@ pub spec fn is_rearrangement(before: Layout, after: Layout) -> Bool {
     }
 }
 
+// Each piece that was pinned, other than the `edited` one, is still pinned at the same place.
+pub spec fn keeps_pins(before: Layout, after: Layout, edited: Id?) -> Bool {
+  every id, piece in before.pieces {
+    if piece.spot is :pinned(_) and edited != id { after.pieces.get(id)?.spot == piece.spot }
+  }
+}
+
 // The piece is just as it was, or else it had no pin and is now waiting.
 pub spec fn stays_or_waits(pieces: Pieces, id: Id, piece: Piece) -> Bool {
   now = pieces.get(id) else return false

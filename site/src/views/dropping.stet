@@ -56,10 +56,8 @@ fn loose_piece() -> (Id, Piece)? {
 }
 
 fn drop() {
-  if loose_piece() is some((id, piece)) and @target is some(place) {
-    project.put(id, Piece { ..piece, spot: :pinned(place) }) catch e {
-      toasts.show(e.message, kind: :warning)
-    }
+  if loose_piece() is some((id, _)) and @target is some(place) {
+    project.pin(id, place) catch e { toasts.show(e.message, kind: :warning) }
 
     selection.choose(:piece(id))
   }

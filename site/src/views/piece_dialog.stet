@@ -18,9 +18,7 @@ pub view PieceDialog(id: Id?) {
       fail Mistake { message: "This piece was changed in another tab. Cancel, and edit it again." }
     }
 
-    saved_id = id else unused_id(project.current)
-    project.put(saved_id, @entry.to_piece(find(id)?.spot else :waiting(none)))
-    selection.choose(:piece(saved_id))
+    selection.choose(:piece(save_entry(id, @entry)))
     dialogs.close()
   }
 
@@ -32,6 +30,13 @@ pub view PieceDialog(id: Id?) {
     <Basics entry={edit @entry}/>
     if @entry.kind == :code { <LinkFields id={id} entry={edit @entry}/> }
   </FormDialog>
+}
+
+// Returns the id that the piece was saved under.
+fn save_entry(id: Id?, entry: PieceEntry) -> Id {
+  saved_id = id else unused_id(project.current)
+  project.put(saved_id, entry.to_piece(find(id)?.spot else :waiting(none)))
+  saved_id
 }
 
 fn find(id: Id?) -> Piece? { project.current.pieces.get(try id) }

@@ -4,6 +4,7 @@ import icons { Icon }
 import uploads
 import extra/code_view { CodeField, Mark }
 import ../project
+import ../rules/layout { Layout }
 import ../selection
 import ../words/project_text { Unreadable }
 import ./dialogs { FormDialog }
@@ -22,9 +23,7 @@ pub view TextDialog() {
       }
     }
 
-    project.change_to(next)
-    selection.clear()
-    dialogs.close()
+    accept(next)
   }
 
   action open_file(file: File) {
@@ -59,6 +58,12 @@ pub view TextDialog() {
       </button>
     </div>
   </FormDialog>
+}
+
+fn accept(next: Layout) {
+  project.replace_with(next)
+  selection.clear()
+  dialogs.close()
 }
 
 fn describe(problem: Unreadable) -> Text {

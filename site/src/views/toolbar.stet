@@ -17,25 +17,29 @@ pub view Toolbar() {
       <Icon name={icons.cpu}/>"{@hardware.bank_count} × {@hardware.bank_size / 1024}K banks"
     </button>
     <ProjectMenu/>
-    <button
-      class="ghost icon"
-      aria-label="Undo"
-      data-tip="Undo"
-      disabled={not project.can_undo}
-      on.click={project.step_back()}
-    >
-      <Icon name={icons.undo_2}/>
-    </button>
-    <button
-      class="ghost icon"
-      aria-label="Redo"
-      data-tip="Redo"
-      disabled={not project.can_redo}
-      on.click={project.step_forward()}
-    >
-      <Icon name={icons.redo_2}/>
-    </button>
+    <HistoryButtons/>
   </div>
+}
+
+view HistoryButtons() {
+  <button
+    class="ghost icon"
+    aria-label="Undo"
+    data-tip="Undo"
+    disabled={not project.can_undo}
+    on.click={project.step_back()}
+  >
+    <Icon name={icons.undo_2}/>
+  </button>
+  <button
+    class="ghost icon"
+    aria-label="Redo"
+    data-tip="Redo"
+    disabled={not project.can_redo}
+    on.click={project.step_forward()}
+  >
+    <Icon name={icons.redo_2}/>
+  </button>
 }
 
 pub view MainButtons() {
@@ -82,6 +86,6 @@ action start_over(next: Layout) {
     return
   }
 
-  project.change_to(next)
+  project.replace_with(next)
   selection.clear()
 }
