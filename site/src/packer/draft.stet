@@ -74,13 +74,18 @@ fn fit_in(puzzle: Puzzle, members: [Int], bank: Int, edit work: Int) -> Fit? {
   fitting.fit(items, puzzle.cartridge.start(bank), puzzle.cartridge.end(bank))
 }
 
+// How many pieces are at their old addresses, and how many of those weren't waiting.
+pub data Kept { all: Int = 0, placed: Int = 0 }
+
 // Gives every placed piece an address, and returns how many are at their old ones. It's none in the
 // rare case that a bank no longer fits together after losing a piece.
-pub fn Draft.find_addresses(edit self, puzzle: Puzzle) -> Int? {
-  var kept = 0
+pub fn Draft.find_addresses(edit self, puzzle: Puzzle) -> Kept? {
+  var kept = Kept {}
   for bank, edit load in @loads {
     if load.fit is none { load.fit = fit_in(puzzle, load.members, bank, edit @work) }
-    kept += try load.fit?.kept
+    fit = try load.fit
+    kept.all += fit.kept
+    kept.placed += fit.undisturbed
   }
 
   kept

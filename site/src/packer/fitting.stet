@@ -1,13 +1,20 @@
 // Finds addresses for the pieces that have been given to one bank.
 
 // `home` is the address that the piece last had in this bank. A pinned piece always has one.
-pub data Item { size: Int, alignment: Int = 1, home: Int? = none, is_pinned: Bool = false }
+// `is_settled` is false of a piece that was waiting, or in another bank.
+pub data Item {
+  size: Int,
+  alignment: Int = 1,
+  home: Int? = none,
+  is_pinned: Bool = false,
+  is_settled: Bool = false,
+}
 
-// An address for each item, and how many of those are the item's home.
-pub data Fit { addresses: List<Int>, kept: Int }
+// An address for each item. `kept` items are at home, and `undisturbed` of those are settled ones.
+pub data Fit { addresses: List<Int>, kept: Int, undisturbed: Int = 0 }
 
-// Keeps as many items at home as it can. It tries a few good orders and not every one, so it may
-// miss a very tight fit.
+// Keeps as many items at home as it can, and the settled ones above all. It tries a few good orders
+// and not every one, so it may miss a very tight fit.
 pub fn fit(items: [Item], start: Int, end: Int) -> Fit? {
   loose = List.filled_by(items.size, at => at).filter(at => not items[at].is_pinned)
   pinned = Strip.with_pins(items, start, end)
@@ -15,7 +22,10 @@ pub fn fit(items: [Item], start: Int, end: Int) -> Fit? {
   by_size = loose.sorted_by(at => -items[at].size)
 
   gentle = [squeeze(pinned, items, by_size), fill(pinned, items, by_home)]
-  if gentle.filter_map(found => found).max_by(found => found.kept) is some(best) { return best }
+  if gentle.filter_map(found => found).max_by(found => (found.undisturbed, found.kept))
+      is some(best) {
+    return best
+  }
 
   by_alignment = by_size.sorted_by(at => (-items[at].alignment, items[at].padding()))
   if fill(pinned, items, by_alignment) is some(found) { return found }
@@ -40,7 +50,7 @@ fn fill(take strip: Strip, items: [Item], order: [Int]) -> Fit? {
 // only pushed once, so this ends.
 fn squeeze(take strip: Strip, items: [Item], largest_first: [Int]) -> Fit? {
   var homeless = List<Int>()
-  for at in reverse largest_first {
+  for at in largest_first.reversed().sorted_by(at => not items[at].is_settled) {
     if items[at].home is some(home) and strip.is_free(items[at], home) {
       _ = strip.put(at, items[at], home, is_firm: false)
     } else {
@@ -49,7 +59,9 @@ fn squeeze(take strip: Strip, items: [Item], largest_first: [Int]) -> Fit? {
   }
 
   while homeless.pop() is some(at) {
-    homeless.append(strip.put(at, items[at], try strip.best_address(items[at]), is_firm: true))
+    homeless.append(
+      strip.put(at, items[at], try strip.best_address(items[at], items), is_firm: true)
+    )
   }
 
   strip.to_fit(items)
@@ -95,21 +107,29 @@ fn Strip.first_gap(self, item: Item) -> Int? {
   if address + item.size <= @end { address } else { none }
 }
 
-// The lowest of the addresses that cover the fewest blocks, and no firm one.
-fn Strip.best_address(self, item: Item) -> Int? {
+// The address that covers the fewest settled blocks, then moves the fewest in all, and covers no
+// firm one.
+fn Strip.best_address(self, item: Item, items: [Item]) -> Int? {
   if @first_gap(item) is some(address) { return address }
 
-  var best: Int? = none, fewest = @blocks.size + 1
-  for after in 0..=@blocks.size {
-    address = align_up(if after == 0 { @start } else { @blocks[after - 1].end }, item.alignment)
-    if address + item.size > @end or fewest == 1 { break }
-    (from, to) = @under(item, address)
-    if to - from < fewest and not @blocks[from..to].any(block => block.is_firm) {
-      (best, fewest) = (address, to - from)
-    }
+  floors = [@start] + @blocks.map(block => block.end)
+  var addresses = floors.map(floor => align_up(floor, item.alignment))
+  if item.home is some(home) and home >= @start and home % item.alignment == 0 {
+    addresses.push(home)
   }
 
-  best
+  addresses
+    .filter_map(address => {
+      (from, to) = @under(item, address)
+      covered = @blocks[from..to]
+      if address + item.size > @end or covered.any(block => block.is_firm) { return none }
+      (
+        covered.count(block => items[block.item].is_settled),
+        covered.size + if item.home == address { 0 } else { 1 },
+        address,
+      )
+    })
+    .min()?.2
 }
 
 // Returns the items that were pushed aside.
@@ -125,5 +145,10 @@ fn Strip.put(edit self, at: Int, item: Item, address: Int, is_firm: Bool) -> Lis
 fn Strip.to_fit(self, items: [Item]) -> Fit {
   var addresses = List.filled(items.size, 0)
   for block in @blocks { addresses[block.item] = block.start }
-  Fit { addresses, kept: @blocks.count(block => items[block.item].home == block.start) }
+  at_home = @blocks.filter(block => items[block.item].home == block.start)
+  Fit {
+    addresses,
+    kept: at_home.size,
+    undisturbed: at_home.count(block => items[block.item].is_settled),
+  }
 }

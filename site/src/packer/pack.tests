@@ -29,6 +29,17 @@ test "a level that has grown moves, and its code goes back where it was" {
   expect spots(pack(layout, :fewest_moves)) == [at(1, 1024), at(1, 1400), at(1, 1300), at(1, 1350)]
 }
 
+test "code and its data both move, if that spares a piece that was placed" {
+  layout = layout_of([
+    code("logic", 100, was_at(1, 1024), reads: [1]),
+    art("map", 400, was_at(1, 1124)),
+    art("song", 600, at(1, 1400)),
+    art("ballast", 1024, pin(0, 0)),
+  ])
+  fitted = pack(layout, :fewest_moves)
+  expect fitted.is_complete() and fitted.pieces[2].spot == at(1, 1400)
+}
+
 test "a cartridge is filled to its last byte" {
   sizes = [512, 300, 212, 400, 400, 224, 700, 162, 162, 341, 341, 342]
   layout = layout_of(List.filled_by(sizes.size, i => art("piece_{i}", sizes[i])))

@@ -25,7 +25,13 @@ pub data Node {
 
 pub fn Node.item_in(self, bank: Int) -> Item {
   home = if @home is some(place) and place.bank == bank { some(Int(place.address)) } else { none }
-  Item { size: @size, alignment: @alignment, home, is_pinned: @is_pinned }
+  Item {
+    size: @size,
+    alignment: @alignment,
+    home,
+    is_pinned: @is_pinned,
+    is_settled: @was_placed and home is not none,
+  }
 }
 
 // `open_runs` has the longest run of bytes in each bank that no pin takes.

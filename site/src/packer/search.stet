@@ -6,7 +6,7 @@ import random { Rng }
 import ../rules/cartridge { Place }
 import ../rules/layout { Layout }
 import ../rules/piece { Id }
-import ./draft { Draft }
+import ./draft { Draft, Kept }
 import ./lifting { lift_some }
 import ./placing { Goal, place_waiting }
 import ./puzzle { Puzzle }
@@ -57,15 +57,19 @@ fn score_within(limit: Score, edit draft: Draft, puzzle: Puzzle, goal: Goal) -> 
 }
 
 // Lower is better.
-data Score { waiting_bytes: Int, first: Int, second: Int }
+data Score { waiting_bytes: Int, first: Int, second: Int, third: Int }
 Score is Ordered
 
-// `kept` is how many pieces are at their old addresses.
-fn Score.of(draft: Draft, puzzle: Puzzle, goal: Goal, kept: Int) -> Score {
-  (far, moves) = (draft.far_call_rate(puzzle), puzzle.nodes.size - kept)
-  newcomers = puzzle.nodes.count(node => node.home is none)
-  (first, second) = if goal == :fewest_switches { (far, moves) } else { (moves - newcomers, far) }
-  Score { waiting_bytes: draft.waiting().sum(at => puzzle.nodes[at].size), first, second }
+fn Score.of(draft: Draft, puzzle: Puzzle, goal: Goal, kept: Kept) -> Score {
+  (far, moves) = (draft.far_call_rate(puzzle), puzzle.nodes.size - kept.all)
+  displaced = puzzle.nodes.count(node => node.was_placed) - kept.placed
+  (first, second, third) = if goal == :fewest_switches {
+    (far, moves, displaced)
+  } else {
+    (displaced, moves, far)
+  }
+
+  Score { waiting_bytes: draft.waiting().sum(at => puzzle.nodes[at].size), first, second, third }
 }
 
 // The worst score to accept. At a `heat` of 1, the slack is the share of the score that belongs to
@@ -83,13 +87,16 @@ fn Scored.of(take draft: Draft, puzzle: Puzzle, goal: Goal) -> Scored? {
 }
 
 // No more pieces than this can be at their old addresses, and it's much quicker to count.
-fn in_old_banks(draft: Draft, puzzle: Puzzle) -> Int {
-  var count = 0
+fn in_old_banks(draft: Draft, puzzle: Puzzle) -> Kept {
+  var kept = Kept {}
   for at, node in puzzle.nodes {
-    if node.home is some(home) and draft.banks[at] == home.bank { count += 1 }
+    if node.home is some(home) and draft.banks[at] == home.bank {
+      kept.all += 1
+      if node.was_placed { kept.placed += 1 }
+    }
   }
 
-  count
+  kept
 }
 
 // The search may pass through such drafts, but it never ends on one.
