@@ -46,15 +46,18 @@ fn fill(take strip: Strip, items: [Item], order: [Int]) -> Fit? {
   strip.to_fit(items)
 }
 
-// Sends the items home, and finds room for the rest by pushing as few aside as it can. An item is
-// only pushed once, so this ends.
+// Sends the items home, the settled ones first, and finds room for the rest by pushing as few aside
+// as it can. An item is only pushed once, so this ends.
 fn squeeze(take strip: Strip, items: [Item], largest_first: [Int]) -> Fit? {
   var homeless = List<Int>()
-  for at in largest_first.reversed().sorted_by(at => not items[at].is_settled) {
-    if items[at].home is some(home) and strip.is_free(items[at], home) {
-      _ = strip.put(at, items[at], home, is_firm: false)
-    } else {
-      homeless.push(at)
+  for are_settled in [true, false] {
+    for at in reverse largest_first {
+      if items[at].is_settled != are_settled { continue }
+      if items[at].home is some(home) and strip.is_free(items[at], home) {
+        _ = strip.put(at, items[at], home, is_firm: false)
+      } else {
+        homeless.push(at)
+      }
     }
   }
 
@@ -92,7 +95,11 @@ fn Strip.under(self, item: Item, address: Int) -> (Int, Int) {
 
 fn Strip.is_free(self, item: Item, address: Int) -> Bool {
   (from, to) = @under(item, address)
-  from == to and @start <= address <= @end - item.size and address % item.alignment == 0
+  from == to and @holds(item, address)
+}
+
+fn Strip.holds(self, item: Item, address: Int) -> Bool {
+  @start <= address <= @end - item.size and address % item.alignment == 0
 }
 
 fn Strip.first_gap(self, item: Item) -> Int? {
@@ -107,29 +114,39 @@ fn Strip.first_gap(self, item: Item) -> Int? {
   if address + item.size <= @end { address } else { none }
 }
 
-// The address that covers the fewest settled blocks, then moves the fewest in all, and covers no
-// firm one.
+// The address that costs least, and covers no firm block. A tie goes to home, and then the lowest.
 fn Strip.best_address(self, item: Item, items: [Item]) -> Int? {
   if @first_gap(item) is some(address) { return address }
 
-  floors = [@start] + @blocks.map(block => block.end)
-  var addresses = floors.map(floor => align_up(floor, item.alignment))
-  if item.home is some(home) and home >= @start and home % item.alignment == 0 {
-    addresses.push(home)
+  var best: (Shove, Int)? = none
+  if item.home is some(home) and @shove(item, home, items) is some(cost) { best = (cost, home) }
+
+  // Away from home, the item moves and so does a block, which is settled if they all are.
+  has_unsettled = @blocks.any(block => not (block.is_firm or items[block.item].is_settled))
+  least = Shove { settled: if has_unsettled { 0 } else { 1 }, moves: 2 }
+  for after in 0..=@blocks.size {
+    address = align_up(if after == 0 { @start } else { @blocks[after - 1].end }, item.alignment)
+    if address + item.size > @end or (best is some((cost, _)) and cost <= least) { break }
+    cost = @shove(item, address, items) else continue
+    if best.map(((lowest, _)) => cost < lowest) else true { best = (cost, address) }
   }
 
-  addresses
-    .filter_map(address => {
-      (from, to) = @under(item, address)
-      covered = @blocks[from..to]
-      if address + item.size > @end or covered.any(block => block.is_firm) { return none }
-      (
-        covered.count(block => items[block.item].is_settled),
-        covered.size + if item.home == address { 0 } else { 1 },
-        address,
-      )
-    })
-    .min()?.2
+  best?.1
+}
+
+// How many settled items are pushed aside, and how many items move in all. Lower is better.
+data Shove { settled: Int, moves: Int }
+Shove is Ordered
+
+fn Strip.shove(self, item: Item, address: Int, items: [Item]) -> Shove? {
+  if not @holds(item, address) { return none }
+  (from, to) = @under(item, address)
+  covered = @blocks[from..to]
+  if covered.any(block => block.is_firm) { return none }
+  Shove {
+    settled: covered.count(block => items[block.item].is_settled),
+    moves: covered.size + if item.home == address { 0 } else { 1 },
+  }
 }
 
 // Returns the items that were pushed aside.
@@ -143,12 +160,13 @@ fn Strip.put(edit self, at: Int, item: Item, address: Int, is_firm: Bool) -> Lis
 }
 
 fn Strip.to_fit(self, items: [Item]) -> Fit {
-  var addresses = List.filled(items.size, 0)
-  for block in @blocks { addresses[block.item] = block.start }
-  at_home = @blocks.filter(block => items[block.item].home == block.start)
-  Fit {
-    addresses,
-    kept: at_home.size,
-    undisturbed: at_home.count(block => items[block.item].is_settled),
+  var found = Fit { addresses: List.filled(items.size, 0), kept: 0 }
+  for block in @blocks {
+    found.addresses[block.item] = block.start
+    if items[block.item].home != block.start { continue }
+    found.kept += 1
+    if items[block.item].is_settled { found.undisturbed += 1 }
   }
+
+  found
 }

@@ -40,6 +40,7 @@ pub type Puzzle {
   pub readonly nodes: List<Node>,
   pub readonly edges: List<Edge>,
   pub readonly open_runs: List<Int>,
+  pub readonly placed_count: Int,
 }
   // The search may look into any bank that a puzzle names.
   claim every node in @nodes {
@@ -74,7 +75,8 @@ pub fn Puzzle.of(layout: Layout) -> Puzzle {
 
   pins_alone = edits.rearranged(layout, Map()) catch _ { panic("the pins alone keep the rules") }
   open_runs = map_banks(pins_alone).map(bank => bank.largest_gap())
-  Puzzle { cartridge: layout.cartridge, nodes, edges, open_runs }
+  placed_count = nodes.count(node => node.was_placed)
+  Puzzle { cartridge: layout.cartridge, nodes, edges, open_runs, placed_count }
 }
 
 // A waiting piece may have last been in a bank that this cartridge doesn't have. It can't go back

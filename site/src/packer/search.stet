@@ -62,7 +62,7 @@ Score is Ordered
 
 fn Score.of(draft: Draft, puzzle: Puzzle, goal: Goal, kept: Kept) -> Score {
   (far, moves) = (draft.far_call_rate(puzzle), puzzle.nodes.size - kept.all)
-  displaced = puzzle.nodes.count(node => node.was_placed) - kept.placed
+  displaced = puzzle.placed_count - kept.placed
   (first, second, third) = if goal == :fewest_switches {
     (far, moves, displaced)
   } else {
