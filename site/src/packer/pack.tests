@@ -240,12 +240,60 @@ test "a game of 384 pieces is packed, and then takes a larger level with few mov
   packed = pack(large_game(128), :fewest_switches)
   expect packed.is_complete()
 
+  // Ten seeds gave from 14,598 to 15,546. A third as many rounds gives over 16,000, and it would be
+  // 48,720 if every call were far.
+  expect switches(packed) <= 15_800
+
   level = packed.pieces[200]
   grown = edits.with_piece(packed, 200, Piece { ..level, size: level.size + 900 })
   expect not grown.is_complete()
   repacked = pack(grown, :fewest_moves)
   expect repacked.is_complete()
   expect repacked.pieces.count((id, piece) => piece.spot != packed.pieces[id].spot) <= 4
+  expect grown.pieces.count((id, piece) => not piece.is_waiting() and repacked.pieces[id] != piece)
+    <= 1
+}
+
+// A good layout, made by hand. Each switchable bank has four pieces of code that call each other
+// often, and their data. Calls between banks are rare.
+fn planned_game(banks: Int) -> Layout {
+  var rng = random.new(banks), pieces = List<Piece>()
+  for bank in 1..=banks {
+    first = pieces.size
+    var address = 8192
+    for slot in 0..12 {
+      (id, size) = (first + slot, 560 + rng.below(120))
+      if slot < 4 {
+        neighbor = (first + (slot + 1) % 4, 20 + rng.below(200))
+        stranger = ((id + 12 * (1 + rng.below(banks - 1))) % (12 * banks), 1 + rng.below(9))
+        pieces.push(code("p{id}", size, at(bank, address), [id + 4, id + 8], [neighbor, stranger]))
+      } else {
+        pieces.push(art("p{id}", size, at(bank, address)))
+      }
+
+      address += size
+    }
+  }
+
+  layout_of(pieces, Cartridge { bank_size: 8192, bank_count: banks + 1, fixed_count: 1 })
+}
+
+test "384 pieces with no places are packed as well as the plan that they were made for" {
+  set_time_limit(120s)
+  plan = planned_game(32)
+  unplaced = layout_of(
+    plan.pieces.map((_, piece) => Piece { ..piece, spot: :waiting(none) }),
+    plan.cartridge,
+  )
+  packed = pack(unplaced, :fewest_switches, seed: each(0..2))
+  expect packed.is_complete() and switches(packed) <= switches(plan)
+}
+
+test "when a large game's banks come back, Fit in returns every piece to its place" {
+  set_time_limit(120s)
+  plan = planned_game(32)
+  halved = edits.with_cartridge(plan, Cartridge { ..plan.cartridge, bank_count: 17 })
+  expect pack(edits.with_cartridge(halved, plan.cartridge), :fewest_moves) == plan
 }
 
 test "a crowded bank or an overfull cartridge doesn't keep the search going" {
