@@ -1,5 +1,7 @@
 import test_tabs { BrowserTab, css, open_tab }
 import ../visit { open_game, pack_with, resize }
+import ../words/placement_table { Format }
+import ../words/project_text
 
 with test_tabs
 
@@ -64,4 +66,19 @@ test "the table is held back while a piece waits, and can be copied once it's pl
     """
   tab.click("Download")
   expect tab.downloads().map(file => file.name) == ["placement.csv"]
+}
+
+test "each format's download is the table of the project as it now stands" {
+  set_time_limit(120s)
+  tab = open_game()
+  tab.click("Placement table")
+  resize(tab, "song", "300")
+  resized = project_text.read(visit.tiny_game.replace("song 400", "song 300"))
+  for at, format in Format.all {
+    tab.click(format.label)
+    tab.click("Download")
+    file = tab.downloads()[at]
+    expect file.name == format.file_name
+    expect file.body.utf8_lossy() == placement_table.write(resized, format)
+  }
 }
