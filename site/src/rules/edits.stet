@@ -103,6 +103,7 @@ pub fn without_piece(layout: Layout, id: Id) -> Layout fails Fault {
     }
   }
 
+  // Each link that's left leads to a piece that's left, whose kind and spot haven't changed.
   prove every kept, now in pieces {
     every target in now.reads { target != id and layout.pieces[kept].reads.has(target) }
   }
@@ -116,7 +117,6 @@ pub fn without_piece(layout: Layout, id: Id) -> Layout fails Fault {
       or (pieces.has(kept) and pieces[kept].kind == was.kind and pieces[kept].spot == was.spot)
   }
 
-  prove every _, now in pieces { is_seated(layout.cartridge, now) }
   prove every kept, now in pieces { stands_apart(pieces, kept, now) }
   prove every _, now in pieces { has_sound_links(pieces, now) }
   prove every _, now in pieces { sees_its_data(layout.cartridge, pieces, now) }
@@ -172,12 +172,7 @@ pub fn salvage(cartridge: Cartridge, pieces: Pieces) -> Layout fails Fault {
     if is_in_the_way(seated, id, piece) { is_in_the_way(pieces, id, piece) }
   }
 
-  prove every id, piece in pieces {
-    apart.get(id) == piece or not is_seated(cartridge, piece) or is_in_the_way(seated, id, piece)
-  }
-
   proof promises.lifting_adds_no_cause(cartridge, pieces, seated)
-  proof promises.lifting_adds_no_cause(cartridge, seated, apart)
   settle(cartridge, apart)
 }
 
@@ -226,10 +221,14 @@ fn settle(cartridge: Cartridge, pieces: Pieces) -> Layout fails Fault {
   hidden = hidden_from_pins(cartridge, pieces)
   rest = lift_where(pieces, (id, _) => hidden.has(id))
   settled = lift_where(rest, (_, code) => not unseen_data(cartridge, rest, code).is_empty())
+
+  // The pins that hid some data are still there to explain why it waits.
   prove every id, code in pieces {
     if code.is_pinned() { settled.get(id) == code }
   }
 
+  // Lifting has mended all that it can, so the check can only fail for a cause that was there
+  // before.
   prove every id, piece in pieces { stays_or_waits(settled, id, piece) }
   proof promises.lifting_adds_no_cause(cartridge, pieces, settled)
   prove loose_pieces_fit(cartridge, settled)

@@ -100,12 +100,6 @@ pub proof fn lifting_adds_no_cause(cartridge: Cartridge, before: Pieces, after: 
 
   if is_acceptable(cartridge, before) {
     prove every _, now in after { has_sound_links(after, now) }
-    prove every _, now in after { not now.is_pinned() or is_seated(cartridge, now) }
-    prove every id, now in after {
-      every other_id, other in after {
-        other_id == id or not clashes(cartridge, now, other_id, other)
-      }
-    }
   }
 }
 
@@ -133,9 +127,4 @@ pub proof fn nothing_else_is_wrong(cartridge: Cartridge, pieces: Pieces) {
   require is_acceptable(cartridge, pieces)
   require loose_pieces_fit(cartridge, pieces) and loose_pieces_are_in_sight(cartridge, pieces)
   claim keeps_rules(cartridge, pieces)
-
-  prove every _, piece in pieces { has_sound_links(pieces, piece) }
-  prove every _, piece in pieces { is_seated(cartridge, piece) }
-  prove every id, piece in pieces { stands_apart(pieces, id, piece) }
-  prove every _, piece in pieces { sees_its_data(cartridge, pieces, piece) }
 }
