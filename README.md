@@ -60,39 +60,68 @@ You may also notice these:
   is listed from there, and Fit in can return it if the bank comes back first.
 - A pinned piece has to be unpinned before it can be dragged.
 - Only code reads or calls. It calls code, and reads anything else. Names are assembler labels.
-- Packing never takes a placed piece off, and never adds switches to a game that already fits.
+- Packing never takes a placed piece off, and only changes a game that fits to save switches.
+- Fit in would sooner move any number of waiting pieces than one that's placed. After that it
+  prefers putting them back where they were, and then fewer switches.
+- If a tab has missed another's change, as a frozen one can, it catches up and refuses that one
+  edit.
 - The Pieces list keeps each name on one line. It may scroll sideways, but the page doesn't.
 - The text's comments aren't kept. Undo's history ends at a reload, or a change in another tab.
 
 ## What's proved, and what's tested
 
-**Proved** (site/src/rules and packer/pack.stet):
+**Proved:**
 
 - Every layout keeps rules 1 and 3, wherever it came from, and the check refuses no layout that
   keeps the rules. So no two pieces share a byte of the ROM image, and once nothing waits, running
   code never finds its data switched out.
-- A bank's map covers each byte once and has exactly that bank's pieces, and rule 2 holds for it.
-- Packing changes no pin, and nothing about a piece but its place. Nor does a pin move when another
-  piece is edited or deleted, or when the cartridge changes.
-- There's a placement table just when nothing waits.
+- Each bank's map covers each byte once and has exactly that bank's pieces, and rule 2 holds for it.
+- Rule 6, on every cartridge.
+- An edit moves no other piece. A piece only waits if it has lost its room, or if rule 3 forbids its
+  place. An edit is only refused for a name that's taken, a wrong link, or pins that would break a
+  rule. A deletion is never refused by the rules, and takes only that piece and the links to it.
+- Packing changes no pin, and nothing about a piece but its place.
+- Rule 4, for every handler on the page. Only saving the text and starting over replace the project,
+  and only their buttons and the keyboard's handler reach Undo and Redo. Otherwise, only a piece's
+  form, Unpin and Delete can change a pin, and only that one piece's. Whatever else is saved keeps
+  every pin of the layout that it was made from. That those controls do what you asked is only
+  tested, and the proof relies on Stet's experimental model of a page.
+- There's a placement table just when nothing waits. It has each piece once, in the order of the ROM
+  image, with the bank, address and size that the layout gives it. That's proved of the assembly,
+  the C header and the CSV, and of the plain table's cells. Setting those out in columns, the
+  headings, and spelling a number in hexadecimal are only tested.
+- The total of switches. The list of moves has each piece that moved, and no other.
 
-**Checked on every call:** the search isn't proved. Its answer goes through the proved check, and
-one that broke a rule would stop that packing with an error, and change nothing.
+**Checked on every call:**
+
+- The search isn't proved. Its answer goes through the proved check of the rules. It's also checked
+  to take no placed piece off, and to save switches if it changes a game that fits. The pins are
+  checked again when it comes back from the worker. A failure would stop that packing with an
+  error, and change nothing.
+- An edit or a packing is only saved over the layout that it was made from. Browsers have no lock on
+  their storage, so one of two saves within a few milliseconds, in different tabs, can still be
+  lost.
 
 **Only tested:**
 
 - Rule 5, on generated projects with any cartridge, and with places that aren't on it.
 - That the search finds room, and how well it packs. It's a heuristic, so it may miss the best
-  packing or a very tight fit. It matches an exhaustive search on 100 small games.
-- The count of switches, and that packing never makes a layout worse.
-- That an edit isn't refused without cause, and which pieces it makes wait.
-- The text of the placement table, reading and writing projects, and all that the page draws.
+  packing or a very tight fit.
+  - Pack matches an exhaustive search on 100 small games. On small games with pins and alignment, it
+    misses the fewest switches in about 1 in 1,000.
+  - On such games, Fit in moves no others when none has to move. In about 1 in 100 it moves more
+    others than it must, and in as many again it misses the best of the ties.
+  - Of two games of 384 pieces, one stays under a limit on its switches, and the other is packed as
+    well as the layout that it was planned for.
+- That generated projects read back the same, with their pins, from their text, from storage and
+  from a piece's form, and that a build can read their tables back.
+- Undo, two tabs at once, and all that the page draws, copies and downloads.
 
 ## The code
 
 In site/src, rules/ has the layout and its claims, packer/ the search, and words/ what's read or
 written as text. None of those has a var or a view. The page's state is in project.stet,
-packing.stet and selection.stet, and views/ draws it.
+packing.stet and selection.stet, and views/ draws it. The claims about handlers are in app.stet.
 
 It uses Stet's look, data_table, code_view, undo, uploads, icons, dialog, toasts, tabs, menus,
 tooltips, shortcuts, MultiSelect and sortable's dragging. It leaves these:
