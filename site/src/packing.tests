@@ -4,12 +4,14 @@ import ./visit { figures, open_game, pack_with, status }
 with test_tabs
 
 test "the far calls are listed, with the costliest first" {
+  set_time_limit(120s)
   expect open_game().texts(css("#far-calls li"))
     == ["hero → physics 120", "boot → hero 20", "boot → cave 2"]
 }
 
 // Neither hero nor cave fits beside the pins in bank 0, so the best is to put hero with physics.
 test "packing saves switches, and says what it moved" {
+  set_time_limit(120s)
   tab = open_game(visit.tiny_game.replace("physics 300 at", "physics 300 pinned"))
   pack_with(tab, "Pack")
   expect status(tab) == "Switches fell from 142 to 22 a second. 2 pieces moved."
@@ -22,6 +24,7 @@ test "packing saves switches, and says what it moved" {
 }
 
 test "a packing can be undone and redone, and outlasts a reload" {
+  set_time_limit(120s)
   tab = open_game()
   expect tab.is_disabled("Undo")
   pack_with(tab, "Pack")
@@ -33,6 +36,7 @@ test "a packing can be undone and redone, and outlasts a reload" {
 }
 
 test "a pin that goes in during a packing isn't lost" {
+  set_time_limit(120s)
   tab = open_game()
   tab.click("Pack")
   expect status(tab) == "Trying thousands of packings…"

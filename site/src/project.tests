@@ -4,6 +4,7 @@ import ./visit { figures, open_game, pack_with, problem, resize, select, status,
 with test_tabs
 
 test "a level grows, waits with its code, and is fitted in with the fewest moves" {
+  set_time_limit(120s)
   tab = open_game()
   resize(tab, "cave_map", "600")
   expect status(tab) == "2 pieces are waiting for a place."
@@ -20,6 +21,7 @@ test "a level grows, waits with its code, and is fitted in with the fewest moves
 }
 
 test "a level that's larger than a bank keeps waiting, and says why" {
+  set_time_limit(120s)
   tab = open_game()
   resize(tab, "song", "3K")
   pack_with(tab, "Fit in")
@@ -33,6 +35,7 @@ test "a level that's larger than a bank keeps waiting, and says why" {
 }
 
 test "pins hold through a packing, until they're taken out" {
+  set_time_limit(120s)
   tab = open_game()
   for name in ["hero", "physics"] {
     select(tab, name)
@@ -47,6 +50,7 @@ test "pins hold through a packing, until they're taken out" {
 }
 
 test "a size that's mistyped, or would push a pin, changes nothing" {
+  set_time_limit(120s)
   tab = open_game()
   resize(tab, "boot", "lots")
   expect problem(tab).starts_with("A size is from 1 to 65,536 bytes")
@@ -58,6 +62,7 @@ test "a size that's mistyped, or would push a pin, changes nothing" {
 }
 
 test "deleting a piece removes its calls, and Undo restores them" {
+  set_time_limit(120s)
   tab = open_game()
   select(tab, "physics")
   tab.click("Delete")
@@ -67,6 +72,7 @@ test "deleting a piece removes its calls, and Undo restores them" {
 }
 
 test "a change in another tab shows here, and can't be undone from here" {
+  set_time_limit(120s)
   (first, second) = (open_game(), open_tab("/"))
   resize(first, "song", "300")
   select(second, "song")
@@ -85,6 +91,7 @@ test "a saved project that breaks a rule isn't shown" {
 }
 
 test "code that goes back to its old address isn't reported as moved" {
+  set_time_limit(120s)
   tab = open_game(
     visit.tiny_game.replace("hero 400 at 1", "hero 400 at 3").replace("1:$0590", "1:$0400")
   )

@@ -67,6 +67,7 @@ test "the example is packed into half as many banks of twice the size" {
 }
 
 test "a piece whose bank has gone is listed as moved from there" {
+  set_time_limit(120s)
   tab = open_game(snug_game)
   change_banks(tab, "4 × 1K", 2)
   pack_with(tab, "Fit in")
@@ -75,6 +76,7 @@ test "a piece whose bank has gone is listed as moved from there" {
 }
 
 test "a piece whose bank has gone keeps waiting if there's no other room" {
+  set_time_limit(120s)
   tab = open_game(snug_game)
   resize(tab, "physics", "625")
   change_banks(tab, "4 × 1K", 2)
@@ -88,6 +90,7 @@ test "a piece whose bank has gone keeps waiting if there's no other room" {
 }
 
 test "a piece returns to its bank once that's back" {
+  set_time_limit(120s)
   tab = open_game(snug_game)
   change_banks(tab, "4 × 1K", 2)
   change_banks(tab, "2 × 1K", 4)

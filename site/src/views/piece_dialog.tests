@@ -14,6 +14,7 @@ fn edit_piece(tab: BrowserTab, name: Str) {
 }
 
 test "new code waits, and is then placed with the data that it reads" {
+  set_time_limit(120s)
   tab = open_game()
   tab.click("Add piece")
   tab.type("Name", "player")

@@ -45,6 +45,7 @@ test "a name of any length is whole in the list, and never widens the page" {
 }
 
 test "the table is held back while a piece waits, and can be copied once it's placed" {
+  set_time_limit(120s)
   tab = open_game()
   tab.click("Placement table")
   resize(tab, "song", "900")

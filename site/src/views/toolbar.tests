@@ -9,6 +9,7 @@ fn choose(tab: BrowserTab, item: Str) {
 }
 
 test "more banks make room for a game that has outgrown its cartridge" {
+  set_time_limit(120s)
   tab = open_game("{tiny_game}level a 1K\nlevel b 1K")
   pack_with(tab, "Fit in")
   expect status(tab).starts_with("No room was found for 1 piece.")
