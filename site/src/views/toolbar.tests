@@ -44,6 +44,21 @@ test "the project can be edited as text, and a mistake names its line" {
   expect figures(tab)[0] == "222"
 }
 
+test "the text can be edited and saved with the keyboard alone" {
+  set_time_limit(120s)
+  tab = open_game()
+  choose(tab, "Edit, open or save as text…")
+  tab.type("Project text", tiny_game.replace("physics 60", "physics 100"))
+  tab.press("escape")
+  for button in ["Open a file", "Download this text", "Cancel", "Save"] {
+    tab.press("tab")
+    expect tab.is_focused(button)
+  }
+
+  tab.press("enter")
+  expect figures(tab)[0] == "222"
+}
+
 test "text doesn't replace another tab's change without a warning" {
   set_time_limit(120s)
   (first, second) = (open_game(), open_tab("/"))
