@@ -44,11 +44,17 @@ pub view TextDialog() {
     <p class="muted">
       "Each piece has a kind, a name and a size, and code lists its reads and its calls a second below it. New pieces need no address."
     </p>
+    // Escape is how the keyboard leaves this field, so it mustn't close the dialog.
     <CodeField
       aria-label="Project text"
+      aria-describedby="text-keys"
       value={edit @text}
       marks={marks_for(@problem?.line, @text)}
+      on.keydown.escape={event.prevent_default()}
     />
+    <small id="text-keys" class="muted">
+      "Tab indents. To leave the text, press Escape and then Tab."
+    </small>
     <div class="tools">
       <uploads.FileButton multiple={false} on.files={for file in value { open_file(file) }}>
         <Icon name={icons.folder_open}/>"Open a file"
