@@ -82,6 +82,19 @@ test "a project is opened from a file, and downloaded as it was" {
   expect figures(tab)[0] == "142"
 }
 
+test "opening a file asks before it replaces text that was typed" {
+  set_time_limit(120s)
+  (answer, shown) = each(("Keep editing", "code owl 9"), ("Discard", tiny_game))
+  tab = open_tab("/")
+  choose(tab, "Edit, open or save as text…")
+  tab.type("Project text", "code owl 9")
+  tab.add_file("game.txt", "text/plain", tiny_game.bytes)
+  tab.type(css("input[type=file]"), "game.txt")
+  expect tab.value("Project text") == "code owl 9"
+  tab.click(answer)
+  expect tab.value("Project text") == shown
+}
+
 test "starting over asks first, and can be undone" {
   tab = open_game()
   choose(tab, "Start an empty game")
