@@ -46,3 +46,42 @@ test "the keyboard gets from the start of each form to Save, and changes nothing
 
   expect tab.is_focused("Save") and tab.value(sample.field) == shown
 }
+
+// Each way to leave a form, other than by its own Save and Cancel.
+type Exit = escape | reload
+
+fn leave(tab: BrowserTab, exit: Exit) {
+  match exit {
+    :escape => tab.press_in("Save", "escape")
+    :reload => tab.reload()
+  }
+}
+
+test "what's typed into a form stays there, unless the person agrees to lose it" {
+  set_time_limit(240s)
+  (sample, exit) = (samples[each(0..samples.size)], each(Exit.escape, Exit.reload))
+  tab = open_game()
+  open_form(tab, sample.subject)
+  tab.type(sample.field, sample.typed)
+
+  // Chromium treats a second Escape differently. A test's tab says no to a reload by itself.
+  for _ in 0..2 {
+    leave(tab, exit)
+    expect tab.count(css("dialog form")) == 1
+    if exit == :escape { tab.press("escape") }
+    expect tab.value(sample.field) == sample.typed
+  }
+
+  tab.set_allowed(:dialogs, true)
+  leave(tab, exit)
+  if exit == :escape { tab.click("Discard") }
+  expect tab.count(css("dialog")) == 0 and tab.is_disabled("Undo")
+}
+
+test "a form that's untouched is left with no question" {
+  set_time_limit(240s)
+  tab = open_game()
+  open_form(tab, samples[each(0..samples.size)].subject)
+  leave(tab, each(Exit.escape, Exit.reload))
+  expect tab.count(css("dialog")) == 0
+}
