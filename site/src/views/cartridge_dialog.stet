@@ -6,11 +6,13 @@ import ../words/numbers { counted, range_text }
 import ./dialogs { FormDialog }
 
 pub view CartridgeDialog() {
-  var count = "{project.current.cartridge.bank_count}"
-  var size = "{project.current.cartridge.bank_size}"
-  var fixed = "{project.current.cartridge.fixed_count}"
+  var at_opening = project.current.cartridge
+  var count = "{@at_opening.bank_count}"
+  var size = "{@at_opening.bank_size}"
+  var fixed = "{@at_opening.fixed_count}"
   var problem: Text? = none
   live preview = describe(entries.hardware(@count, @size, @fixed)) catch e { e.message }
+  live has_typing = (entries.hardware(@count, @size, @fixed) != @at_opening) catch _ { true }
 
   fn save() {
     project.set_cartridge(entries.hardware(@count, @size, @fixed))
@@ -20,6 +22,7 @@ pub view CartridgeDialog() {
   <FormDialog
     title="The cartridge"
     problem={@problem}
+    has_typing={@has_typing}
     on.save={save() catch e { @problem = e.message }}
   >
     <div class="pair">

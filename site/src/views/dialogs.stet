@@ -1,4 +1,5 @@
 // The dialog that's open, if any.
+import router
 import widgets/dialog
 import ../rules/piece { Id }
 import ./cartridge_dialog { CartridgeDialog }
@@ -25,13 +26,30 @@ pub view Dialogs() {
   <dialog.ConfirmDialog/>
 }
 
-// A click outside doesn't close it, so that a stray one can't lose what's been typed.
-pub view FormDialog(title: Str, problem: Text?, children: view(), on.save) {
-  <dialog.AlertDialog aria-label={title} on.close={close()}>
+// Escape and a click outside never drop what's been typed, and a reload asks first.
+pub view FormDialog(title: Str, problem: Text?, has_typing: Bool, children: view(), on.save) {
+  var was_held_open = false
+
+  task guard_typing {
+    run while has_typing
+
+    await router.ask_before_leaving("Leave without saving what you've typed?")
+  }
+
+  fn escape() {
+    if has_typing { @was_held_open = true } else { close() }
+  }
+
+  <dialog.AlertDialog aria-label={title} on.close={escape()}>
     <form class="stack" on.submit={on.save()}>
       <h2>{title}</h2>
       children()
       <Problem message={problem}/>
+      if @was_held_open and has_typing {
+        <p class="alert warning" role="alert">
+          "Save what you've typed, or press Cancel to discard it."
+        </p>
+      }
       <footer>
         <button type="button" on.click={close()}>"Cancel"</button>
         <button class="primary">"Save"</button>

@@ -47,41 +47,39 @@ test "the keyboard gets from the start of each form to Save, and changes nothing
   expect tab.is_focused("Save") and tab.value(sample.field) == shown
 }
 
-// Each way to leave a form, other than by its own Save and Cancel.
-type Exit = escape | reload
-
-fn leave(tab: BrowserTab, exit: Exit) {
-  match exit {
-    :escape => tab.press_in("Save", "escape")
-    :reload => tab.reload()
-  }
-}
-
-test "what's typed into a form stays there, unless the person agrees to lose it" {
-  set_time_limit(240s)
-  (sample, exit) = (samples[each(0..samples.size)], each(Exit.escape, Exit.reload))
+test "Escape doesn't drop what's typed into a form, and Cancel does" {
+  set_time_limit(120s)
+  sample = samples[each(0..samples.size)]
   tab = open_game()
   open_form(tab, sample.subject)
   tab.type(sample.field, sample.typed)
 
-  // Chromium treats a second Escape differently. A test's tab says no to a reload by itself.
-  for _ in 0..2 {
-    leave(tab, exit)
-    expect tab.count(css("dialog form")) == 1
-    if exit == :escape { tab.press("escape") }
-    expect tab.value(sample.field) == sample.typed
+  // Chromium treats a repeated Escape differently.
+  for _ in 0..3 {
+    tab.press_in("Save", "escape")
+    expect tab.count(css("dialog[open]")) == 1 and tab.value(sample.field) == sample.typed
   }
 
-  tab.set_allowed(:dialogs, true)
-  leave(tab, exit)
-  if exit == :escape { tab.click("Discard") }
+  expect tab.is_visible("Save what you've typed, or press Cancel to discard it.")
+  tab.click("Cancel")
   expect tab.count(css("dialog")) == 0 and tab.is_disabled("Undo")
 }
 
-test "a form that's untouched is left with no question" {
-  set_time_limit(240s)
+test "Escape closes a form that's untouched" {
+  set_time_limit(120s)
   tab = open_game()
   open_form(tab, samples[each(0..samples.size)].subject)
-  leave(tab, each(Exit.escape, Exit.reload))
+  tab.press_in("Save", "escape")
   expect tab.count(css("dialog")) == 0
+}
+
+test "the browser asks before a reload just when a form has typing that isn't saved" {
+  set_time_limit(240s)
+  (sample, stage) = (samples[each(0..samples.size)], each("opened", "typed", "canceled"))
+  tab = open_game()
+  open_form(tab, sample.subject)
+  if stage != "opened" { tab.type(sample.field, sample.typed) }
+  if stage == "canceled" { tab.click("Cancel") }
+  tab.reload()
+  expect tab.browser_messages().has("Leave site?") == (stage == "typed")
 }

@@ -25,6 +25,7 @@ pub view PieceDialog(id: Id?) {
   <FormDialog
     title={if id is none { "New piece" } else { "Edit piece" }}
     problem={@problem}
+    has_typing={@entry != @at_opening}
     on.save={save() catch e { @problem = e.message }}
   >
     <Basics entry={edit @entry}/>

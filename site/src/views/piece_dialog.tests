@@ -78,7 +78,7 @@ test "a form that's left is forgotten, and one that's saved untouched changes no
   tab = open_game()
   edit_piece(tab, "hero")
   tab.type("Name", "villain")
-  tab.press("escape")
+  tab.click("Cancel")
   tab.click("Edit")
   tab.click("Save")
   expect tab.count(css("dialog")) == 0 and tab.is_disabled("Undo")

@@ -3,6 +3,7 @@ import browser
 import icons { Icon }
 import uploads
 import extra/code_view { CodeField, Mark }
+import widgets/dialog
 import ../project
 import ../rules/layout { Layout }
 import ../selection
@@ -11,8 +12,12 @@ import ./dialogs { FormDialog }
 
 pub view TextDialog() {
   var last_seen = project.current
-  var text = project_text.write(project.current)
+
+  // The text as it came from the project or a file.
+  var given = project_text.write(project.current)
+  var text = @given
   var problem: Unreadable? = none
+  live has_typing = @text != @given
 
   fn save() {
     next = project_text.read(@text)
@@ -29,16 +34,24 @@ pub view TextDialog() {
   action open_file(file: File) {
     restart if running
 
-    if await Files.read_text(file) is some(contents) {
-      (@text, @problem) = (contents, none)
-    } else {
+    contents = await Files.read_text(file) else {
       @problem = Unreadable { message: "That file isn't text." }
+      return
     }
+
+    question = "Discard what you've typed?"
+    if @has_typing
+        and not await dialog.confirm(question, accept: "Discard", decline: "Keep editing") {
+      return
+    }
+
+    (@given, @text, @problem) = (contents, contents, none)
   }
 
   <FormDialog
     title="The project as text"
     problem={@problem.map(describe)}
+    has_typing={@has_typing}
     on.save={save() catch e { @problem = e }}
   >
     <p class="muted">
