@@ -123,3 +123,13 @@ test "a bank that has a pin can't be taken away" {
   tab.click("Cancel")
   expect tab.count(css(".bank")) == 4 and tab.stored(:local, "project") == saved
 }
+
+test "an open form can't take away the banks that another tab has added" {
+  set_time_limit(120s)
+  (first, second) = (open_game(snug_game), open_tab("/"))
+  first.click("4 × 1K banks")
+  change_banks(second, "4 × 1K", 8)
+  first.click("Save")
+  expect second.count(css(".bank")) == 8
+  expect problem(first) == "The cartridge was changed in another tab. Cancel, and edit it again."
+}
