@@ -1,6 +1,7 @@
 // Opens the page on a game that's small enough to work out by hand.
 import json
 import test_tabs { BrowserTab, becomes_true, css, open_tab }
+import ./rules/layout { Layout, Saved }
 import ./words/project_text
 
 // Bank 0 has 612 bytes in use, bank 1 has 900, bank 2 has 700, and bank 3 is empty. The far calls
@@ -27,6 +28,12 @@ pub const tiny_game = """
 // A project as the page keeps it in the browser's storage.
 pub fn as_saved(text: Str) -> Text {
   "\{\"layout\":{json.encode(project_text.read(text).stand_in())}}"
+}
+
+pub fn saved_game(tab: BrowserTab) -> Layout {
+  text = tab.stored(:local, "project") else panic("the game was saved")
+  saved = json.decode<Map<Text, Saved>>(text)["layout"]
+  Layout.of(saved.cartridge, saved.pieces)
 }
 
 pub fn open_game(text: Str = tiny_game) -> BrowserTab {

@@ -83,3 +83,24 @@ test "the browser asks before a reload just when a form has typing that isn't sa
   tab.reload()
   expect tab.browser_messages().has("Leave site?") == (stage == "typed")
 }
+
+// What another tab might change, of each thing that some form shows.
+const other_changes: List<(Text, Text)> = [
+  ("4 x 1K", "8 x 1K"),
+  ("4 x 1K", "4 x 2K"),
+  ("hero 400 at", "hero 400 pinned"),
+  ("calls physics 60", "calls physics 61"),
+]
+
+test "saving a form never takes back what another tab has changed since it opened" {
+  set_time_limit(240s)
+  sample = samples[each(0..samples.size)]
+  (was, now) = other_changes[each(0..other_changes.size)]
+  tab = open_game()
+  open_form(tab, sample.subject)
+  tab.type(sample.field, sample.typed)
+  if sample.subject == :new_piece { tab.type("Size in bytes", "9") }
+  tab.store(:local, "project", visit.as_saved(visit.tiny_game.replace(was, now)))
+  tab.click("Save")
+  expect project_text.write(visit.saved_game(tab)).contains(now)
+}
