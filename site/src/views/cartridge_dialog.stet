@@ -1,7 +1,7 @@
 // The form for the number and size of the banks.
 import ../project
 import ../rules/cartridge { Cartridge, bank_sizes }
-import ../words/entries
+import ../words/entries { Mistake }
 import ../words/numbers { counted, range_text }
 import ./dialogs { FormDialog }
 
@@ -15,6 +15,12 @@ pub view CartridgeDialog() {
   live has_typing = (entries.hardware(@count, @size, @fixed) != @at_opening) catch _ { true }
 
   fn save() {
+    if project.current.cartridge != @at_opening {
+      fail Mistake {
+        message: "The cartridge was changed in another tab. Cancel, and edit it again.",
+      }
+    }
+
     project.set_cartridge(entries.hardware(@count, @size, @fixed))
     dialogs.close()
   }
