@@ -52,7 +52,10 @@ fn outgrown_game(edit rng: Rng) -> Layout {
 // It's none if the packing left a piece waiting.
 fn cost_of_packing(before: Layout, goal: Goal) -> Cost? {
   after = pack(before, goal, rounds: 2000)
-  if not after.is_complete() { return none }
+  if after.is_complete() { cost_between(before, after) } else { none }
+}
+
+fn cost_between(before: Layout, after: Layout) -> Cost {
   moved = before.pieces.filter_map(
     (id, piece) => if piece.last_place() == after.pieces[id].place() { none } else { some(piece) }
   )
@@ -105,4 +108,30 @@ test "Fit in moves no others if it needn't, and nearly always the fewest that it
   }
 
   expect misses.size <= most_misses_by_fit_in and crowded >= game_count / 3
+}
+
+test "a piece that's left without room costs the others no place, switch or move" {
+  set_time_limit(240s)
+  goal = each(Goal.fewest_switches, Goal.fewest_moves)
+  var misses = List<Int>(), overfull = 0
+  for seed in 0..game_count {
+    var rng = random.new(seed)
+    layout = outgrown_game(edit rng)
+    costs = possible_costs(layout)
+    if costs.is_empty() { continue }
+    with_extra = edits.with_piece(layout, 7, art("extra", 900 + rng.below(125)))
+    packed = pack(with_extra, goal, rounds: 2000)
+    if not packed.pieces[7].is_waiting() { continue }
+    overfull += 1
+    found = cost_between(layout, packed)
+    is_best = match goal {
+      :fewest_switches => costs.all(cost => found.switches <= cost.switches)
+      :fewest_moves => costs.all(cost => gentleness(found) <= gentleness(cost))
+    }
+
+    if packed.waiting() != [7] or not is_best { misses.push(seed) }
+  }
+
+  most_misses = if goal == :fewest_switches { most_misses_by_pack } else { most_misses_by_fit_in }
+  expect misses.size <= most_misses and overfull >= game_count / 5
 }
