@@ -23,11 +23,28 @@ pub fn propose(layout: Layout, goal: Goal, rounds: Size, seed: Int) -> Map<Id, P
   puzzle = Puzzle.of(layout)
   var rng = random.new(seed)
   var best = try Scored.of(Draft.of(puzzle), puzzle, goal)
-  for _ in 0..cycles { best = cycle(best, puzzle, goal, rounds / cycles, edit rng) }
+
+  // Dropping placed pieces for a while is how a tight fit is found. But if some piece can't fit,
+  // they never get back on, and those cycles are wasted. So more follow, which drop nothing.
+  for may_drop in [true, false] {
+    for _ in 0..cycles {
+      best = cycle(best, puzzle, goal, rounds / cycles, may_drop, edit rng)
+    }
+
+    if best.score.waiting_bytes == 0 { break }
+  }
+
   best.draft.places(puzzle)
 }
 
-fn cycle(take best: Scored, puzzle: Puzzle, goal: Goal, rounds: Int, edit rng: Rng) -> Scored {
+fn cycle(
+  take best: Scored,
+  puzzle: Puzzle,
+  goal: Goal,
+  rounds: Int,
+  may_drop: Bool,
+  edit rng: Rng,
+) -> Scored {
   var current = copy best, work = 0
   budget = rounds * work_in_a_round
   while work < budget {
@@ -38,7 +55,8 @@ fn cycle(take best: Scored, puzzle: Puzzle, goal: Goal, rounds: Int, edit rng: R
 
     left = 1.0 - F64(work) / F64(budget)
     limit = current.score.loosened(left * left * left * rng.float(), puzzle.nodes.size)
-    accepted = score_within(limit, edit draft, puzzle, goal)
+    is_allowed = may_drop or not drops_a_piece(draft, puzzle)
+    accepted = if is_allowed { score_within(limit, edit draft, puzzle, goal) } else { none }
     work += max(draft.work, work_in_a_round)
     score = accepted else continue
 
