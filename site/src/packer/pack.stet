@@ -20,6 +20,13 @@ pub fn pack(layout: Layout, goal: Goal, seed: Int = 0, rounds: u16 = usual_round
     result == layout or switches_in_play(result) < switches_in_play(layout)
   }
 
+  // So is one that doesn't fit, unless some waiting piece gets a place.
+  claim result == layout
+    or switches_in_play(result) < switches_in_play(layout)
+    or any id, piece in layout.pieces {
+      piece.spot is :waiting(_) and result.pieces[id].spot is :packed(_)
+    }
+
   places = search.propose(layout, goal, rounds, seed) else return layout
   packed = rearranged(layout, places) catch _ {
     panic("the search proposed a layout that breaks a rule")
@@ -30,6 +37,8 @@ pub fn pack(layout: Layout, goal: Goal, seed: Int = 0, rounds: u16 = usual_round
 }
 
 fn is_setback(before: Layout, after: Layout) -> Bool {
+  places_more =
+    before.pieces.any((id, piece) => piece.is_waiting() and not after.pieces[id].is_waiting())
   before.pieces.any((id, piece) => not piece.is_waiting() and after.pieces[id].is_waiting())
-    or (before.is_complete() and after != before and switches(after) >= switches(before))
+    or (not places_more and after != before and switches(after) >= switches(before))
 }

@@ -67,6 +67,13 @@ test "the check refuses a piece taken off, more switches, or a move that saves n
   expect not (is_setback(far, near) or is_setback(far, far) or is_setback(waiting, far))
 }
 
+test "a piece that keeps waiting doesn't excuse a move that saves no switches" {
+  (near, far) = (caller_and_callee(at(1, 1025)), caller_and_callee(at(2, 1024)))
+  (better, worse) =
+    (edits.with_piece(near, 2, art("huge", 2000)), edits.with_piece(far, 2, art("huge", 2000)))
+  expect is_setback(better, worse) and not is_setback(worse, better)
+}
+
 test "there may be nothing to pack" {
   expect pack(layout_of([]), :fewest_switches) == layout_of([])
 }
