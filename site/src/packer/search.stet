@@ -22,7 +22,8 @@ pub fn propose(layout: Layout, goal: Goal, rounds: Size, seed: Int) -> Map<Id, P
   if layout.pieces.is_empty() { return none }
   puzzle = Puzzle.of(layout)
   var rng = random.new(seed)
-  var best = try Scored.of(Draft.of(puzzle), puzzle, goal)
+  var best =
+    Scored.of(Draft.of(puzzle), puzzle, goal) else panic("the placed pieces fit where they are")
 
   // Dropping placed pieces for a while is how a tight fit is found. But if some piece can't fit,
   // they never get back on, and those cycles are wasted. So more follow, which drop nothing.
