@@ -9,6 +9,27 @@ written in Stet, whose pages are experimental.
     stet prove
     stet release        # writes the site to site/dist
 
+## Questions for the owner
+
+The spec settles none of these. Each says what's built, and then the alternative.
+
+1. **Should a game that can't be finished be packed in part?** The search places as many bytes as it
+   can, so Fit in may move many pieces and still leave one waiting. Pieces that have to share a bank
+   are placed together or not at all, so one that's too large keeps the others waiting, even beside
+   an empty bank. It could move nothing unless everything fits, or place such pieces one by one.
+2. **Is a heuristic enough?** Its misses are listed below. An exact search would be far slower.
+3. **Is the browser's plain storage safe enough?** A browser that's killed can lose a minute of
+   saves, and one of two saves within a few milliseconds, in different tabs, can be lost. Stet's
+   `:unsent` area would mend the first, but saved projects would have to be moved there.
+4. **Should the page rescue storage that it can't read?** It shows the example, and the next change
+   moves the old text to the key "project.unread", which only the browser's tools can reach. It
+   could offer that as a download. Until it does, it accepts hand-edited storage that lists a link
+   twice, though a repeated call has to be taken out of its text before that can be saved.
+5. **Should the text's comments be kept?** They aren't, so a download lacks those of the file that
+   was opened. Each piece could keep a note.
+6. **Should names differ by more than case?** `x` and `X` are both allowed, and their symbols would
+   clash in an assembler that ignores case. The second could be refused.
+
 ## Using it
 
 The page opens on an example game. Each chip is a bank, and each red wire is a call that switches.
@@ -60,13 +81,16 @@ You may also notice these:
   is listed from there, and Fit in can return it if the bank comes back first.
 - A pinned piece has to be unpinned before it can be dragged.
 - Only code reads or calls. It calls code, and reads anything else. Names are assembler labels.
-- Packing never takes a placed piece off, and only changes a game that fits to save switches.
+- Packing never takes a placed piece off. It only changes a game to place a waiting piece, or to
+  save switches.
 - Fit in would sooner move any number of waiting pieces than one that's placed. After that it
   prefers putting them back where they were, and then fewer switches.
 - If a tab has missed another's change, as a frozen one can, it catches up and refuses that one
-  edit.
+  edit. An open form is refused if another tab has changed its piece or its cartridge.
+- Only Cancel drops what's typed into a dialog without asking. Escape closes one that's untouched,
+  except from the project's text, where Escape and then Tab moves the focus on.
 - The Pieces list keeps each name on one line. It may scroll sideways, but the page doesn't.
-- The text's comments aren't kept. Undo's history ends at a reload, or a change in another tab.
+- Undo's history ends at a reload, or a change in another tab.
 
 ## What's proved, and what's tested
 
@@ -78,8 +102,8 @@ You may also notice these:
 - Each bank's map covers each byte once and has exactly that bank's pieces, and rule 2 holds for it.
 - Rule 6, on every cartridge.
 - An edit moves no other piece. A piece only waits if it has lost its room, or if rule 3 forbids its
-  place. An edit is only refused for a name that's taken, a wrong link, or pins that would break a
-  rule. A deletion is never refused by the rules, and takes only that piece and the links to it.
+  place. The rules only refuse an edit for a name that's taken, a wrong link, or pins that would
+  break one of them. They never refuse a deletion, which takes only that piece and the links to it.
 - Packing changes no pin, and nothing about a piece but its place.
 - Rule 4, for every handler on the page. Only saving the text and starting over replace the project,
   and only their buttons and the keyboard's handler reach Undo and Redo. Otherwise, only a piece's
@@ -95,27 +119,29 @@ You may also notice these:
 **Checked on every call:**
 
 - The search isn't proved. Its answer goes through the proved check of the rules. It's also checked
-  to take no placed piece off, and to save switches if it changes a game that fits. The pins are
-  checked again when it comes back from the worker. A failure would stop that packing with an
-  error, and change nothing.
-- An edit or a packing is only saved over the layout that it was made from. Browsers have no lock on
-  their storage, so one of two saves within a few milliseconds, in different tabs, can still be
-  lost.
+  to take no placed piece off, and to change nothing unless it places a waiting piece or saves
+  switches. The pins are checked again when it comes back from the worker. A failure would stop that
+  packing with an error, and change nothing.
+- An edit or a packing is only saved over the layout that it was made from, short of the race in
+  question 3.
 
 **Only tested:**
 
 - Rule 5, on generated projects with any cartridge, and with places that aren't on it.
 - That the search finds room, and how well it packs. It's a heuristic, so it may miss the best
-  packing or a very tight fit.
+  packing or a very tight fit. It often misses one that leaves only a few bytes free in each of
+  several banks. Trying again may help.
   - Pack matches an exhaustive search on 100 small games. On small games with pins and alignment, it
     misses the fewest switches in about 1 in 1,000.
   - On such games, Fit in moves no others when none has to move. In about 1 in 100 it moves more
     others than it must, and in as many again it misses the best of the ties.
+  - Beside a piece that has no room, the others are packed about as well, in twice the time.
   - Of two games of 384 pieces, one stays under a limit on its switches, and the other is packed as
     well as the layout that it was planned for.
 - That generated projects read back the same, with their pins, from their text, from storage and
   from a piece's form, and that a build can read their tables back.
 - Undo, two tabs at once, and all that the page draws, copies and downloads.
+- That each dialog can be used from the keyboard, keeps its typing, and spares another tab's change.
 
 ## The code
 
