@@ -9,27 +9,6 @@ written in Stet, whose pages are experimental.
     stet prove
     stet release        # writes the site to site/dist
 
-## Questions for the owner
-
-The spec settles none of these. Each says what's built, and then the alternative.
-
-1. **Should a game that can't be finished be packed in part?** The search places as many bytes as it
-   can, so Fit in may move many pieces and still leave one waiting. Pieces that have to share a bank
-   are placed together or not at all, so one that's too large keeps the others waiting, even beside
-   an empty bank. It could move nothing unless everything fits, or place such pieces one by one.
-2. **Is a heuristic enough?** Its misses are listed below. An exact search would be far slower.
-3. **Is the browser's plain storage safe enough?** A browser that's killed can lose a minute of
-   saves, and one of two saves within a few milliseconds, in different tabs, can be lost. Stet's
-   `:unsent` area would mend the first, but saved projects would have to be moved there.
-4. **Should the page rescue storage that it can't read?** It shows the example, and the next change
-   moves the old text to the key "project.unread", which only the browser's tools can reach. It
-   could offer that as a download. Until it does, it accepts hand-edited storage that lists a link
-   twice, though a repeated call has to be taken out of its text before that can be saved.
-5. **Should the text's comments be kept?** They aren't, so a download lacks those of the file that
-   was opened. Each piece could keep a note.
-6. **Should names differ by more than case?** `x` and `X` are both allowed, and their symbols would
-   clash in an assembler that ignores case. The second could be refused.
-
 ## Using it
 
 The page opens on an example game. Each chip is a bank, and each red wire is a call that switches.
@@ -80,9 +59,16 @@ You may also notice these:
 - Any other piece waits if the cartridge doesn't have its bank. It remembers that place, so its move
   is listed from there, and Fit in can return it if the bank comes back first.
 - A pinned piece has to be unpinned before it can be dragged.
-- Only code reads or calls. It calls code, and reads anything else. Names are assembler labels.
+- Only code reads or calls. It calls code, and reads anything else.
+- Names are assembler labels, and case matters. `x` and `X` are both allowed, though their symbols
+  would clash in an assembler that ignores case.
+- The text's comments aren't kept, so a download lacks those of the file that was opened.
 - Packing never takes a placed piece off. It only changes a game to place a waiting piece, or to
   save switches.
+- A game that can't be finished is packed in part. The search places as many bytes as it can, so
+  Fit in may move many pieces and still leave one waiting. Code and the data that it reads are
+  placed together or not at all, so a reader that's too large can keep its data and that data's
+  other readers waiting, even beside an empty bank.
 - Fit in would sooner move any number of waiting pieces than one that's placed. After that it
   prefers putting them back where they were, and then fewer switches.
 - If a tab has missed another's change, as a frozen one can, it catches up and refuses that one
@@ -91,6 +77,16 @@ You may also notice these:
   except from the project's text, where Escape and then Tab moves the focus on.
 - The Pieces list keeps each name on one line. It may scroll sideways, but the page doesn't.
 - Undo's history ends at a reload, or a change in another tab.
+
+## Limits
+
+- Packing is a heuristic, since an exact search would be far slower. Its misses are listed below.
+- The project is kept in the browser's plain storage. A browser that's killed can lose a minute of
+  saves, and one of two saves within a few milliseconds, in different tabs, can be lost.
+- If the page can't read its storage, it shows the example. The next change moves the old text to
+  the key "project.unread", which only the browser's tools can reach.
+- Hand-edited storage that lists a read or a call twice is accepted, though a repeated call has to
+  be taken out of the project's text before that can be saved.
 
 ## What's proved, and what's tested
 
@@ -122,8 +118,8 @@ You may also notice these:
   to take no placed piece off, and to change nothing unless it places a waiting piece or saves
   switches. The pins are checked again when it comes back from the worker. A failure would stop that
   packing with an error, and change nothing.
-- An edit or a packing is only saved over the layout that it was made from, short of the race in
-  question 3.
+- An edit or a packing is only saved over the layout that it was made from, short of the race
+  between tabs that's given under Limits.
 
 **Only tested:**
 
