@@ -11,15 +11,17 @@ written in Stet, whose pages are experimental.
 
 ## Using it
 
-The page opens on an example game. Each chip is a bank, and each red wire is a call that switches.
+The page opens on an example game. Each chip is a bank. Each red wire is a call that switches, and
+each dashed blue one is a fetch that does.
 
 - **Pack** moves anything that isn't pinned, to save switches, and lists what moved. Packing again
   tries other layouts, and may do a little better.
-- **Select a piece** to see what it reads and calls, and to resize, pin or edit it. **Drag** one to
-  pin it somewhere. Select a bank's name for a list of all its bytes.
+- **Select a piece** to see what it reads, calls and fetches, and to resize, pin or edit it.
+  **Drag** one to pin it somewhere. Select a bank's name for a list of all its bytes.
 - When a piece no longer fits, it **waits** above the board. **Fit in** places it, and moves as few
   others as it can.
-- **Placement table** has the addresses to copy, as a table, assembly, a C header or CSV.
+- **Placement table** has the addresses to copy, as a table, assembly, a C header or CSV. Its fifth
+  form, **Switches**, lists each call and fetch where your code has to switch banks.
 - The button at the top changes the banks, and **Project** starts afresh or shows everything as
   text, to edit, open or download:
 
@@ -27,7 +29,9 @@ The page opens on an example game. Each chip is a bank, and each red wire is a c
       code player 900
         reads sprites
         calls physics 60       # times a second
+        fetches waltz 60       # switches its bank in, if need be
       code physics $400 at 0:$0000
+      music waltz 3000
       graphics sprites 2K align 256 pinned 1:$3000
 
 The keys are P to pack, N for a new piece, Escape, and Ctrl+Z and Ctrl+Shift+Z for undo and redo.
@@ -46,20 +50,35 @@ The keys are P to pack, N for a new piece, Escape, and Ctrl+Z and Ctrl+Shift+Z f
    with an error. They place what they find room for, list the moves, and say how many pieces found
    no room.
 6. The console has one switchable window, and any fixed banks lie below it.
+7. Running code never switches its own bank out to fetch. Code in a fixed bank may fetch from any
+   bank, and code in a switchable bank only from its own or a fixed one.
+8. The total, the sidebar's list and the switch list agree. They have each call and fetch that
+   switches exactly once, with the right pieces.
 
 You may also notice these:
 
 - A call to code that the caller can't see costs two switches, one in and one back. That includes
   every call from a fixed bank to a switchable one. Calls to and from waiting pieces aren't counted.
-- To use a level from another bank, write its loader as a small piece of code that reads the level,
-  and call that from the rest, as the example does.
+- A fetch from the code's own bank or a fixed one is free, and any other costs two switches. It
+  isn't counted while either piece waits. Pack and Fit in weigh fetches and calls together.
+- To use a level from another bank, fetch it from code in a fixed bank. Or write its loader as a
+  small piece of code that reads the level, and call that from the rest, as the example does.
 - An edit never moves another piece. What it disturbs waits, and if that's pinned, it's refused.
+- If a change leaves a fetch that rule 7 forbids, the code waits. If the code is pinned, the data
+  waits instead, and if both are, the change is refused. Code never waits just because something
+  that it fetches is waiting, so it stays if the same change lifts that data for another reason.
+- Where a waiting piece has no more pressing reason, its note says how fetches limit it.
 - A change of cartridge is refused if it would strand a pin. Fewer banks can do that, and so can a
   new bank size, since addresses are the processor's.
 - Any other piece waits if the cartridge doesn't have its bank. It remembers that place, so its move
   is listed from there, and Fit in can return it if the bank comes back first.
 - A pinned piece has to be unpinned before it can be dragged.
-- Only code reads or calls. It calls code, and reads anything else.
+- Only code reads, calls or fetches. It calls code, and reads or fetches anything else. It can't
+  fetch a piece twice, or both read and fetch it.
+- Deleting a piece deletes the links to it. A piece that's read or fetched can't become code, and
+  code that becomes something else loses its own links.
+- The switch list has the costliest first, and ties go by `from` and then `to`, in ASCII order. The
+  sidebar leaves ties in the order of the pieces, with each one's calls before its fetches.
 - Names are assembler labels, and case matters. `x` and `X` are both allowed, though their symbols
   would clash in an assembler that ignores case.
 - The text's comments aren't kept, so a download lacks those of the file that was opened.
