@@ -45,6 +45,11 @@ pub fn Cartridge.sees(self, running: Int, target: Int) -> Bool {
   target == running or @is_fixed(target)
 }
 
+// Only fixed code can switch a bank in, since any other would switch itself out.
+pub fn Cartridge.may_fetch(self, running: Int, target: Int) -> Bool {
+  @is_fixed(running) or @sees(running, target)
+}
+
 // Where a place is in the ROM image, which has every bank in order.
 pub fn Cartridge.rom_offset(self, place: Place) -> Int {
   place.bank * @bank_size + place.address - @start(place.bank)

@@ -13,6 +13,7 @@ pub spec fn keeps_rules(cartridge: Cartridge, pieces: Pieces) -> Bool {
       and stands_apart(pieces, id, piece)
       and has_sound_links(pieces, piece)
       and sees_its_data(cartridge, pieces, piece)
+      and fetches_safely(cartridge, pieces, piece)
   }
 }
 
@@ -33,11 +34,23 @@ pub spec fn stands_apart(pieces: Pieces, id: Id, piece: Piece) -> Bool {
   }
 }
 
-// Only code reads or calls. It calls other code, and reads anything else.
+// Only code has links. It calls other code, and reads or fetches anything else.
 pub spec fn has_sound_links(pieces: Pieces, piece: Piece) -> Bool {
   (piece.is_code() or (piece.reads.is_empty() and piece.calls.is_empty()))
     and (every id in piece.reads { pieces.has(id) and not pieces[id].is_code() })
     and (every call in piece.calls { pieces.has(call.callee) and pieces[call.callee].is_code() })
+    and has_sound_fetches(pieces, piece)
+}
+
+// It fetches no piece twice, and none that it reads.
+pub spec fn has_sound_fetches(pieces: Pieces, piece: Piece) -> Bool {
+  every fetch in piece.fetches {
+    piece.is_code()
+      and pieces.has(fetch.target)
+      and not pieces[fetch.target].is_code()
+      and not piece.reads.has(fetch.target)
+      and piece.fetches.count(other => other.target == fetch.target) <= 1
+  }
 }
 
 // All that it reads is in its own bank or a fixed one. While any of that waits, the code waits too,
@@ -52,6 +65,20 @@ pub spec fn sees_its_data(cartridge: Cartridge, pieces: Pieces, piece: Piece) ->
   }
 }
 
+// Code in a switchable bank fetches only from that bank or a fixed one. What it fetches may wait.
+pub spec fn fetches_safely(cartridge: Cartridge, pieces: Pieces, piece: Piece) -> Bool {
+  every fetch in piece.fetches {
+    not switches_itself_out(cartridge, piece, pieces.get(fetch.target))
+  }
+}
+
+// The two are in different switchable banks.
+pub spec fn switches_itself_out(cartridge: Cartridge, code: Piece, target: Piece?) -> Bool {
+  here = code.place() else return false
+  there = target?.place() else return false
+  here.bank != there.bank and min(here.bank, there.bank) >= cartridge.fixed_count
+}
+
 // A rule that was broken, with the pieces that broke it.
 pub type Fault =
   | outside_bank(Piece, Cartridge)
@@ -62,7 +89,11 @@ pub type Fault =
   | link_to_nothing(Piece)
   | reads_code(reader: Piece, target: Piece)
   | calls_data(caller: Piece, target: Piece)
+  | fetches_code(fetcher: Piece, target: Piece)
+  | fetches_twice(fetcher: Piece, target: Piece)
+  | reads_and_fetches(fetcher: Piece, target: Piece)
   | out_of_sight(reader: Piece, target: Piece)
+  | out_of_reach(fetcher: Piece, target: Piece)
 
 pub fn Layout.empty(cartridge: Cartridge) -> Layout { Layout { cartridge, pieces: Map() } }
 
@@ -78,6 +109,7 @@ pub fn Layout.of(cartridge: Cartridge, take pieces: Pieces) -> Layout fails Faul
     check_seat(cartridge, piece)
     check_apart(pieces, id, piece)
     check_sight(cartridge, pieces, piece)
+    check_reach(cartridge, pieces, piece)
   }
 
   Layout { cartridge, pieces }
@@ -121,6 +153,22 @@ fn check_links(pieces: Pieces, piece: Piece) {
     target = pieces.get(call.callee) else fail Fault.link_to_nothing(piece)
     if not target.is_code() { fail Fault.calls_data(piece, target) }
   }
+
+  check_fetches(pieces, piece)
+}
+
+fn check_fetches(pieces: Pieces, piece: Piece) {
+  claim succeeds == has_sound_fetches(pieces, piece)
+
+  for fetch in piece.fetches {
+    if not piece.is_code() { fail Fault.links_from_data(piece) }
+    target = pieces.get(fetch.target) else fail Fault.link_to_nothing(piece)
+    if target.is_code() { fail Fault.fetches_code(piece, target) }
+    if piece.reads.has(fetch.target) { fail Fault.reads_and_fetches(piece, target) }
+    if piece.fetches.count(other => other.target == fetch.target) > 1 {
+      fail Fault.fetches_twice(piece, target)
+    }
+  }
 }
 
 fn check_sight(cartridge: Cartridge, pieces: Pieces, piece: Piece) {
@@ -135,6 +183,17 @@ fn check_sight(cartridge: Cartridge, pieces: Pieces, piece: Piece) {
     }
 
     if not is_allowed { fail Fault.out_of_sight(piece, target) }
+  }
+}
+
+fn check_reach(cartridge: Cartridge, pieces: Pieces, piece: Piece) {
+  claim succeeds == fetches_safely(cartridge, pieces, piece)
+
+  here = piece.place() else return
+  for fetch in piece.fetches {
+    target = pieces.get(fetch.target) else continue
+    there = target.place() else continue
+    if not cartridge.may_fetch(here.bank, there.bank) { fail Fault.out_of_reach(piece, target) }
   }
 }
 
@@ -178,6 +237,24 @@ pub proof fn no_byte_is_written_twice(layout: Layout, first: Id, second: Id) {
 pub proof fn running_code_finds_its_data(layout: Layout, code: Id, target: Id, mapped: Int) {
   require layout.is_complete() and layout.pieces.has(code) and layout.pieces[code].reads.has(target)
   claim if is_visible(layout, code, mapped) { is_visible(layout, target, mapped) }
+}
+
+// Once nothing waits, running code can fetch without losing itself or anything that it reads.
+// Either its target is already visible, or it's safe to map the target's bank.
+pub proof fn a_fetch_never_switches_its_code_out(
+  layout: Layout,
+  code: Id,
+  target: Id,
+  mapped: Int,
+) {
+  require layout.is_complete()
+    and layout.pieces.has(code)
+    and layout.pieces[code].has_fetch_of(target)
+  require is_visible(layout, code, mapped)
+  claim is_visible(layout, target, mapped)
+    or (layout.pieces.get(target)?.place() is some(there)
+      and is_visible(layout, code, there.bank)
+      and every id in layout.pieces[code].reads { is_visible(layout, id, there.bank) })
 }
 
 spec fn is_visible(layout: Layout, id: Id, mapped: Int) -> Bool {

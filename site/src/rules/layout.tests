@@ -39,6 +39,48 @@ test "names differ, and links join the right kinds" {
   expect layout_of([Piece { ..art("a", 1), reads: [0] }]) fails :links_from_data(_)
 }
 
+test "fixed code fetches from any bank, and other code from its own or a fixed one" {
+  (here, there) = (each(0..4), each(0..4))
+  two_fixed = Cartridge { ..samples.small, fixed_count: 2 }
+  pieces = [
+    code("a", 10, at(here, min(here, 2) * 1024), fetches: [(1, 5)]),
+    art("b", 10, at(there, min(there, 2) * 1024 + 10)),
+  ]
+  if (here, there) is (2, 3) | (3, 2) {
+    expect layout_of(pieces, two_fixed) fails :out_of_reach(_, _)
+  } else {
+    expect layout_of(pieces, two_fixed).is_complete()
+  }
+}
+
+test "code stays on the cartridge while what it fetches waits" {
+  expect layout_of([code("a", 1, at(1, 1024), fetches: [(1, 5)]), art("b", 1)]).waiting() == [1]
+}
+
+test "a fetch goes from code to data that it doesn't already read or fetch" {
+  song = art("song", 1)
+  expect layout_of([code("a", 1, fetches: [(7, 5)])]) fails :link_to_nothing(_)
+  expect layout_of([code("a", 1, fetches: [(0, 5)])]) fails :fetches_code(_, _)
+  expect layout_of([code("a", 1, fetches: [(1, 5), (1, 9)]), song]) fails :fetches_twice(_, _)
+  expect layout_of([code("a", 1, reads: [1], fetches: [(1, 5)]), song]) fails :reads_and_fetches(
+    _, _,
+  )
+  expect layout_of([
+    Piece { ..code("a", 1, fetches: [(1, 5)]), kind: :level },
+    song,
+  ]) fails :links_from_data(_)
+}
+
+test "a project that was saved before there were fetches still opens" {
+  text = `{"cartridge":{"bank_size":1024,"bank_count":4,"fixed_count":1},"pieces":[`
+    + `[0,{"name":"a","kind":"code","size":1,"alignment":1,"reads":[1],`
+    + `"calls":[{"callee":0,"rate":5}],"spot":{"pinned":{"bank":0,"address":0}}}],`
+    + `[1,{"name":"b","kind":"graphics","size":2,"alignment":1,"reads":[],`
+    + `"calls":[],"spot":{"waiting":null}}]]}`
+  expect Layout.from_stand_in(json.decode<Saved>(text))
+    == layout_of([code("a", 1, pin(0, 0), reads: [1], calls: [(0, 5)]), art("b", 2)])
+}
+
 test "any project comes back from storage as it was" (seed: u32) {
   layout = any_project(seed)
   saved = json.decode<Saved>(json.encode(layout.stand_in()))

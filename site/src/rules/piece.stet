@@ -9,7 +9,7 @@ pub type Id = Int
 pub type ByteCount = Int where 1 <= it <= address_space
 pub type Alignment = Int where 1 <= it <= 32768 and (it & (it - 1)) == 0
 
-// Calls in a second of play.
+// Calls or fetches in a second of play.
 pub type Rate = Int where 1 <= it <= max_rate
 
 // A name goes into source files as it is, so it has to be a label that any assembler takes.
@@ -35,6 +35,9 @@ pub type Spot = waiting(last: Place?) | packed(Place) | pinned(Place)
 
 pub data Call { callee: Id, rate: Rate }
 
+// Unlike a read, a fetch may switch its target's bank in.
+pub data Fetch { target: Id, rate: Rate }
+
 pub data Piece {
   name: Name,
   kind: Kind,
@@ -42,6 +45,7 @@ pub data Piece {
   alignment: Alignment = 1,
   reads: List<Id> = [],
   calls: List<Call> = [],
+  fetches: List<Fetch> = [],
   spot: Spot = :waiting(none),
 }
 
@@ -52,6 +56,8 @@ pub type Pieces = Map<Id, Piece>
 pub fn Piece.is_code(self) -> Bool { @kind == :code }
 pub fn Piece.is_pinned(self) -> Bool { @spot is :pinned(_) }
 pub fn Piece.is_waiting(self) -> Bool { @spot is :waiting(_) }
+
+pub fn Piece.has_fetch_of(self, id: Id) -> Bool { @fetches.any(fetch => fetch.target == id) }
 
 pub fn Piece.place(self) -> Place? {
   match @spot {

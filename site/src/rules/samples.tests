@@ -1,7 +1,7 @@
 // Short ways to write the pieces and layouts that tests need.
 import ./cartridge { Cartridge, Place }
 import ./layout { Layout }
-import ./piece { Call, Id, Piece, Spot }
+import ./piece { Call, Fetch, Id, Piece, Spot }
 
 // Bank 0 is fixed at 0 to 1023, and banks 1 to 3 take turns at 1024 to 2047.
 pub const small = Cartridge { bank_size: 1024, bank_count: 4, fixed_count: 1 }
@@ -20,6 +20,7 @@ pub fn code(
   spot: Spot = :waiting(none),
   reads: List<Id> = [],
   calls: List<(Id, Int)> = [],
+  fetches: List<(Id, Int)> = [],
 ) -> Piece {
   Piece {
     name,
@@ -28,6 +29,7 @@ pub fn code(
     spot,
     reads,
     calls: calls.map(((callee, rate)) => Call { callee, rate }),
+    fetches: fetches.map(((target, rate)) => Fetch { target, rate }),
   }
 }
 

@@ -10,12 +10,18 @@ pub fn explain(fault: Fault) -> Text {
     :misaligned(piece) => "{located(piece)} wouldn't be on a multiple of {piece.alignment}."
     :overlap(a, b) => "{located(a)} would overlap {located(b)}."
     :same_name(piece) => "There's already a piece named {piece.name}."
-    :links_from_data(piece) => "{piece.name} isn't code, so it can't read or call anything."
-    :link_to_nothing(piece) => "{piece.name} reads or calls a piece that's no longer there."
+    :links_from_data(piece) => "{piece.name} isn't code, so it can't read, call or fetch anything."
+    :link_to_nothing(piece) =>
+      "{piece.name} reads, calls or fetches a piece that's no longer there."
     :reads_code(reader, target) => "{reader.name} reads {target.name}, so that can't be code."
     :calls_data(caller, target) => "{caller.name} calls {target.name}, so that has to be code."
+    :fetches_code(fetcher, target) => "{fetcher.name} fetches {target.name}, so that can't be code."
+    :fetches_twice(fetcher, target) => "{fetcher.name} can't fetch {target.name} twice."
+    :reads_and_fetches(fetcher, target) => "{fetcher.name} can't both read and fetch {target.name}."
     :out_of_sight(reader, target) =>
       "{located(reader)} couldn't see {located(target)}, which it reads."
+    :out_of_reach(fetcher, target) =>
+      "{located(fetcher)} would switch itself out to fetch {located(target)}."
   }
 }
 
