@@ -3,12 +3,14 @@
 // edit that would disturb one is refused.
 import ./cartridge { Cartridge, Place }
 import ./layout {
-  Fault, Layout, has_sound_links, is_seated, keeps_rules, sees_its_data, stands_apart,
+  Fault, Layout, fetches_safely, has_sound_links, is_seated, keeps_rules, sees_its_data,
+  stands_apart, switches_itself_out,
 }
 import ./piece { Id, Piece, Pieces }
 import ./promises {
   adds_nothing, is_acceptable, is_hidden_from, is_in_the_way, is_left_alone, is_rearrangement,
-  is_unlinked, loose_pieces_are_in_sight, loose_pieces_fit, stays_or_waits,
+  is_unlinked, loose_pieces_are_in_reach, loose_pieces_are_in_sight, loose_pieces_fit,
+  stays_or_waits,
 }
 
 pub fn unused_id(layout: Layout) -> Id {
@@ -68,7 +70,7 @@ fn replaced(take pieces: Pieces, id: Id, piece: Piece) -> Pieces {
   pieces
 }
 
-// Removes a piece, along with every read of it and call to it.
+// Removes a piece, along with every link to it.
 pub fn without_piece(layout: Layout, id: Id) -> Layout fails Fault {
   claim never fails
   claim if succeeds {
@@ -100,6 +102,7 @@ pub fn without_piece(layout: Layout, id: Id) -> Layout fails Fault {
       ..other,
       reads: other.reads.filter(target => target != id),
       calls: other.calls.filter(call => call.callee != id),
+      fetches: other.fetches.filter(fetch => fetch.target != id),
     }
   }
 
@@ -203,7 +206,8 @@ pub fn rearranged(layout: Layout, places: Map<Id, Place>) -> Layout fails Fault 
   Layout.of(layout.cartridge, pieces)
 }
 
-// Lifts the data that pinned code can't see, and then the code that can't see its data.
+// Lifts the data that pinned code can't read or fetch, and then the code that can't read or fetch
+// its data. In that order, no code is lifted for a fetch of something that has to wait anyway.
 fn settle(cartridge: Cartridge, pieces: Pieces) -> Layout fails Fault {
   proved require loose_pieces_fit(cartridge, pieces)
   claim if fails { not is_acceptable(cartridge, pieces) }
@@ -219,8 +223,13 @@ fn settle(cartridge: Cartridge, pieces: Pieces) -> Layout fails Fault {
   claim if succeeds { adds_nothing(pieces, result.pieces) }
 
   hidden = hidden_from_pins(cartridge, pieces)
-  rest = lift_where(pieces, (id, _) => hidden.has(id))
-  settled = lift_where(rest, (_, code) => not unseen_data(cartridge, rest, code).is_empty())
+  out_of_reach = out_of_reach_of_pins(cartridge, pieces)
+  rest = lift_where(pieces, (id, _) => hidden.has(id) or out_of_reach.has(id))
+  settled = lift_where(
+    rest,
+    (_, code) => not unseen_data(cartridge, rest, code).is_empty()
+      or not unreachable_data(cartridge, rest, code).is_empty(),
+  )
 
   // The pins that hid some data are still there to explain why it waits.
   prove every id, code in pieces {
@@ -233,6 +242,7 @@ fn settle(cartridge: Cartridge, pieces: Pieces) -> Layout fails Fault {
   proof promises.lifting_adds_no_cause(cartridge, pieces, settled)
   prove loose_pieces_fit(cartridge, settled)
   prove if is_acceptable(cartridge, settled) { loose_pieces_are_in_sight(cartridge, settled) }
+  prove loose_pieces_are_in_reach(cartridge, settled)
   prove if is_acceptable(cartridge, settled) { keeps_rules(cartridge, settled) } by {
     promises.nothing_else_is_wrong(cartridge, settled)
   }
@@ -270,6 +280,44 @@ fn unseen_data(cartridge: Cartridge, pieces: Pieces, code: Piece) -> List<Id> {
   code.reads.filter(id => {
     there = pieces.get(id)?.place() else return true
     not cartridge.sees(here.bank, there.bank)
+  })
+}
+
+fn out_of_reach_of_pins(cartridge: Cartridge, pieces: Pieces) -> List<Id> {
+  claim every id in result {
+    any _, code in pieces {
+      code.is_pinned()
+        and code.has_fetch_of(id)
+        and switches_itself_out(cartridge, code, pieces.get(id))
+    }
+  }
+
+  claim every _, code in pieces {
+    every fetch in code.fetches {
+      if code.is_pinned() and switches_itself_out(cartridge, code, pieces.get(fetch.target)) {
+        result.has(fetch.target)
+      }
+    }
+  }
+
+  var found = List<Id>()
+  for _, code in pieces {
+    if code.is_pinned() { found.append(unreachable_data(cartridge, pieces, code)) }
+  }
+
+  found
+}
+
+fn unreachable_data(cartridge: Cartridge, pieces: Pieces, code: Piece) -> List<Id> {
+  claim every id: Id {
+    result.has(id)
+      == (code.has_fetch_of(id) and switches_itself_out(cartridge, code, pieces.get(id)))
+  }
+
+  here = code.place() else return []
+  code.fetches.map(fetch => fetch.target).filter(id => {
+    there = pieces.get(id)?.place() else return false
+    not cartridge.may_fetch(here.bank, there.bank)
   })
 }
 

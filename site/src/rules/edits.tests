@@ -1,4 +1,5 @@
-import ./samples { art, at, code, layout_of, pin, small, spots, was_at }
+import ./piece { Spot }
+import ./samples { art, at, code, jukebox, layout_of, pin, small, spots, was_at }
 
 fn stage() -> Layout {
   layout_of([
@@ -54,4 +55,39 @@ test "a rearrangement can't move a pin" {
   places = Map.of_pairs([(2, Place { bank: 0, address: 500 }), (3, Place { bank: 0, address: 0 })])
   expect spots(rearranged(stage(), places))
     == [was_at(1, 1024), was_at(1, 1124), at(0, 500), pin(0, 100)]
+}
+
+fn moved(layout: Layout, id: Id, spot: Spot) -> Layout {
+  with_piece(layout, id, Piece { ..layout.pieces[id], spot })
+}
+
+test "a fetch that isn't allowed lifts its code, or else its data, and two pins are refused" {
+  expect moved(jukebox(), 3, pin(3, 0x400)).waiting() == [1]
+  expect moved(jukebox(), 1, at(3, 0x400)).waiting() == [1]
+  expect moved(jukebox(), 1, pin(3, 0x400)).waiting() == [3]
+  expect moved(moved(jukebox(), 1, pin(2, 0x400)), 3, pin(3, 0x400)) fails :out_of_reach(_, _)
+}
+
+test "code doesn't wait just because what it fetches does" {
+  expect with_piece(jukebox(), 3, art("waltz", 1025, at(2, 0x500))).waiting() == [3]
+
+  // The pin lifts waltz, so player is left with no fetch that's forbidden.
+  apart = [
+    code("player", 9, at(1, 1024), fetches: [(2, 5)]),
+    code("mixer", 9, pin(2, 1024), fetches: [(2, 5)]),
+    art("waltz", 9, at(3, 1024)),
+  ]
+  expect salvage(small, Map.of_pairs(List.filled_by(3, id => (id, apart[id])))).waiting() == [2]
+}
+
+// The last fixed bank keeps its addresses when it becomes switchable, and the banks above it don't.
+test "code whose bank stops being fixed stays, since the data that it switched in has to wait" {
+  pieces = [code("player", 9, at(0, 0), fetches: [(1, 5)]), art("song", 9, at(1, 1024))]
+  expect with_cartridge(layout_of(pieces), Cartridge { ..small, fixed_count: 0 }).waiting() == [1]
+}
+
+test "removing a piece removes the fetches of it" {
+  rest = without_piece(jukebox(), 3)
+  expect rest.pieces[0].fetches.map(fetch => fetch.target) == [2, 4]
+  expect rest.pieces[1].fetches.is_empty() and rest.is_complete()
 }

@@ -1,6 +1,6 @@
 // What the claims in edits.stet promise. None of this runs.
 import ./cartridge { Cartridge }
-import ./layout { Layout, has_sound_links, is_seated, keeps_rules, sees_its_data, stands_apart }
+import ./layout { Layout, fetches_safely, has_sound_links, is_seated, keeps_rules, sees_its_data, stands_apart, switches_itself_out }
 import ./piece { Id, Piece, Pieces }
 
 // The same game on the same cartridge, with the same pins at the same addresses.
@@ -27,11 +27,15 @@ pub spec fn stays_or_waits(pieces: Pieces, id: Id, piece: Piece) -> Bool {
   now == piece or (piece.spot is :packed(place) and now == Piece { ..piece, spot: :waiting(place) })
 }
 
-// The piece is just as it was, unless rule 3 wouldn't let it be: it's code that couldn't see its
-// data from there, or data that some pinned code couldn't see there.
+// The piece is just as it was, unless rule 3 or 7 wouldn't let it be: it's code that couldn't read
+// or fetch its data from there, or data that some pinned code couldn't read or fetch there.
 pub spec fn is_left_alone(after: Layout, id: Id, piece: Piece) -> Bool {
   after.pieces.get(id) == piece
     or not sees_its_data(after.cartridge, after.pieces, piece)
+    or not fetches_safely(after.cartridge, after.pieces, piece)
+    or (any _, code in after.pieces {
+      code.is_pinned() and code.has_fetch_of(id) and switches_itself_out(after.cartridge, code, piece)
+    })
     or any _, code in after.pieces {
       code.reads.has(id)
         and code.spot is :pinned(here)
@@ -51,9 +55,10 @@ pub spec fn adds_nothing(before: Pieces, after: Pieces) -> Bool {
 
 // It has lost its links to `gone`, and nothing else.
 pub spec fn is_unlinked(was: Piece, now: Piece, gone: Id) -> Bool {
-  now == Piece { ..was, reads: now.reads, calls: now.calls }
+  now == Piece { ..was, reads: now.reads, calls: now.calls, fetches: now.fetches }
     and now.reads == was.reads.filter(target => target != gone)
     and now.calls == was.calls.filter(call => call.callee != gone)
+    and now.fetches == was.fetches.filter(fetch => fetch.target != gone)
 }
 
 // The code is placed, and its target is waiting or in some other switchable bank.
@@ -78,8 +83,9 @@ pub spec fn is_acceptable(cartridge: Cartridge, pieces: Pieces) -> Bool {
 
 spec fn clashes(cartridge: Cartridge, piece: Piece, other_id: Id, other: Piece) -> Bool {
   is_unseen = piece.reads.has(other_id) and is_hidden_from(cartridge, piece, other)
+  is_out_of_reach = piece.has_fetch_of(other_id) and switches_itself_out(cartridge, piece, other)
   piece.name == other.name
-    or (piece.is_pinned() and other.is_pinned() and (piece.overlaps(other) or is_unseen))
+    or (piece.is_pinned() and other.is_pinned() and (piece.overlaps(other) or is_unseen or is_out_of_reach))
 }
 
 pub proof fn lifting_adds_no_cause(cartridge: Cartridge, before: Pieces, after: Pieces) {
@@ -93,6 +99,7 @@ pub proof fn lifting_adds_no_cause(cartridge: Cartridge, before: Pieces, after: 
       and now.kind == before[id].kind
       and now.reads == before[id].reads
       and now.calls == before[id].calls
+      and now.fetches == before[id].fetches
       and (not now.is_pinned() or now == before[id])
   }
 
@@ -123,8 +130,20 @@ pub spec fn loose_pieces_are_in_sight(cartridge: Cartridge, pieces: Pieces) -> B
   }
 }
 
+// Only two pins keep a fetch out of reach.
+pub spec fn loose_pieces_are_in_reach(cartridge: Cartridge, pieces: Pieces) -> Bool {
+  every _, code in pieces {
+    every fetch in code.fetches {
+      if switches_itself_out(cartridge, code, pieces.get(fetch.target)) {
+        code.is_pinned() and pieces.get(fetch.target)?.spot is some(:pinned(_))
+      }
+    }
+  }
+}
+
 pub proof fn nothing_else_is_wrong(cartridge: Cartridge, pieces: Pieces) {
   require is_acceptable(cartridge, pieces)
   require loose_pieces_fit(cartridge, pieces) and loose_pieces_are_in_sight(cartridge, pieces)
+  require loose_pieces_are_in_reach(cartridge, pieces)
   claim keeps_rules(cartridge, pieces)
 }

@@ -38,4 +38,15 @@ pub fn layout_of(pieces: [Piece], cartridge: Cartridge = small) -> Layout {
   Layout.of(cartridge, Map.of_pairs(List.filled_by(pieces.size, id => (id, pieces[id]))))
 }
 
+// player is in the fixed bank, and mixer shares a switchable one with the waltz that it fetches.
+pub fn jukebox() -> Layout {
+  layout_of([
+    code("player", 400, at(0, 0), calls: [(1, 5)], fetches: [(2, 5), (3, 60), (4, 10)]),
+    code("mixer", 200, at(2, 0x400), fetches: [(3, 7)]),
+    art("intro", 800, at(1, 0x400)),
+    art("waltz", 600, at(2, 0x500)),
+    art("drums", 300, at(0, 0x200)),
+  ])
+}
+
 pub fn spots(layout: Layout) -> List<Spot> { layout.pieces.map((_, piece) => piece.spot) }
