@@ -26,7 +26,7 @@ live store =
 pub live current = @store.value.layout
 pub live is_unreadable = @store.is_unreadable
 pub live banks = map_banks(@current)
-pub live far_calls = switching.far_calls(@current)
+pub live far_links = switching.far_links(@current)
 pub live switches = switching.switches(@current)
 pub live waiting = @current.waiting()
 pub live can_undo = @history.can_undo()

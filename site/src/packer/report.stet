@@ -42,7 +42,7 @@ pub fn Report.summary(self) -> Text {
 
   if @after == @before { return "No better packing was found, so nothing moved." }
 
-  // The calls of pieces that were waiting weren't counted, so there's nothing to compare with.
+  // The links of pieces that were waiting weren't counted, so there's nothing to compare with.
   now = switches(@after).with_commas()
   if not @before.is_complete() {
     return "Everything fits, with {now} switches a second. {moved}"

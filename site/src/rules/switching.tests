@@ -1,4 +1,4 @@
-import ./samples { at, code, layout_of }
+import ./samples { art, at, code, jukebox, layout_of }
 
 test "only a call into another switchable bank costs switches" {
   layout = layout_of([
@@ -8,9 +8,23 @@ test "only a call into another switchable bank costs switches" {
     code("stranger", 1, at(2, 1024)),
     code("waiting", 1, calls: [(3, 9000)]),
   ])
-  expect far_calls(layout) == [
-    FarCall { caller: 1, callee: 3, switches: 60 },
-    FarCall { caller: 0, callee: 1, switches: 14 },
+  expect far_links(layout) == [
+    FarLink { from: 1, to: 3, kind: :call, bank: 2, switches: 60 },
+    FarLink { from: 0, to: 1, kind: :call, bank: 1, switches: 14 },
   ]
   expect switches(layout) == 74
+}
+
+test "a fetch is free in its code's own bank or a fixed one, and otherwise costs two switches" {
+  expect far_links(jukebox()) == [
+    FarLink { from: 0, to: 3, kind: :fetch, bank: 2, switches: 120 },
+    FarLink { from: 0, to: 1, kind: :call, bank: 2, switches: 10 },
+    FarLink { from: 0, to: 2, kind: :fetch, bank: 1, switches: 10 },
+  ]
+  expect switches(jukebox()) == 140
+}
+
+test "a fetch isn't counted while either piece waits" {
+  expect switches(layout_of([code("a", 1, at(0, 0), fetches: [(1, 5)]), art("b", 1)])) == 0
+  expect switches(layout_of([code("a", 1, fetches: [(1, 5)]), art("b", 1, at(1, 1024))])) == 0
 }

@@ -107,7 +107,7 @@ fn hint() -> Text {
   if selection.running_bank is not none { return "This code can't count on seeing the dim banks." }
 
   how_to = "Select a piece to see what it needs, or drag it to pin it somewhere."
-  if project.far_calls.size > most_wires {
+  if project.far_links.size > most_wires {
     "{how_to} The {most_wires} costliest calls have wires."
   } else {
     how_to

@@ -1,4 +1,4 @@
-// The sidebar's lists of what the last packing moved, and of the calls that switch banks.
+// The sidebar's lists of what the last packing moved, and of the calls and fetches that switch banks.
 import ../packer/report { Report }
 import ../packing
 import ../project
@@ -9,7 +9,7 @@ pub view OverviewPanel() {
   if packing.last_report is some(latest) and not latest.moves().is_empty() {
     <Moves latest={latest}/>
   }
-  <FarCalls/>
+  <FarLinks/>
 }
 
 view Moves(latest: Report) {
@@ -28,23 +28,26 @@ view Moves(latest: Report) {
   </section>
 }
 
-view FarCalls() {
+view FarLinks() {
   <section class="panel">
     <h2>"Where the switches come from"</h2>
     <p class="muted">
-      "Running code sees its own bank and the fixed ones. A call to any other bank takes two switches: one in, and one back."
+      "Running code sees its own bank and the fixed ones. A call or a fetch into any other bank takes two switches: one in, and one back."
     </p>
-    if project.far_calls.first() is some(worst) {
+    if project.far_links.first() is some(worst) {
       <ul id="far-calls" class="lines">
-        for call in project.far_calls key (call.caller, call.callee) {
-          <li class="metered" style.background-size="{call.switches * 100 / worst.switches}% 2px">
-            <span><PieceLink id={call.caller}/>" → "<PieceLink id={call.callee}/></span>
-            <span class="mono">" {call.switches.with_commas()}"</span>
+        for index, link in project.far_links key index {
+          <li class="metered" style.background-size="{link.switches * 100 / worst.switches}% 2px">
+            <span>
+              <PieceLink id={link.from}/>" → "<PieceLink id={link.to}/>
+              if link.kind == :fetch { " " <small class="muted">"(fetch)"</small> }
+            </span>
+            <span class="mono">" {link.switches.with_commas()}"</span>
           </li>
         }
       </ul>
     } else {
-      <p>"No call has to switch banks."</p>
+      <p>"No call or fetch has to switch banks."</p>
     }
   </section>
 }

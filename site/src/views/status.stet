@@ -24,7 +24,7 @@ fn message() -> Text {
     return "{counted(project.waiting.size, "piece is", "pieces are")} waiting for a place."
   }
 
-  if project.far_calls.is_empty() { return "Everything fits, and no call switches banks." }
+  if project.far_links.is_empty() { return "Everything fits, and no call switches banks." }
   "Everything fits. Each red wire is a call that switches banks, and Pack looks for a layout with fewer switches."
 }
 

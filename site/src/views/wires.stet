@@ -2,7 +2,7 @@
 import ../project
 import ../rules/links { Link }
 import ../rules/piece { Id }
-import ../rules/switching { switches_per_call }
+import ../rules/switching { switches_per_trip }
 import ../selection
 import ./geometry { Area, Grid, curve_between }
 
@@ -20,18 +20,18 @@ data Wire { from: Id, to: Id, kind: WireKind, rate: Int = 0 }
 live wires: List<Wire> = if selection.piece_id is some(id) {
   selection.links.map(link => wire_for(id, link))
 } else {
-  project.far_calls[..min(project.far_calls.size, most_wires)].map(call => Wire {
-    from: call.caller,
-    to: call.callee,
+  project.far_links[..min(project.far_links.size, most_wires)].map(link => Wire {
+    from: link.from,
+    to: link.to,
     kind: :far,
-    rate: call.switches / switches_per_call,
+    rate: link.switches / switches_per_trip,
   })
 }
 
 fn wire_for(id: Id, link: Link) -> Wire {
   (from, to) = if link.relation is :reads | :calls { (id, link.other) } else { (link.other, id) }
   rate = link.rate else return Wire { from, to, kind: :reading }
-  is_far = project.far_calls.any(call => call.caller == from and call.callee == to)
+  is_far = project.far_links.any(far => far.from == from and far.to == to)
   Wire { from, to, kind: if is_far { :far } else { :near }, rate }
 }
 
