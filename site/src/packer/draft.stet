@@ -71,7 +71,12 @@ pub fn Draft.has_room(edit self, puzzle: Puzzle, newcomers: [Int], bank: Int) ->
 fn fit_in(puzzle: Puzzle, members: [Int], bank: Int, edit work: Int) -> Fit? {
   work += members.size * (30 + members.size / 8)
   items = members.map(at => puzzle.nodes[at].item_in(bank))
-  fitting.fit(items, puzzle.cartridge.start(bank), puzzle.cartridge.end(bank))
+  (start, end) = (puzzle.cartridge.start(bank), puzzle.cartridge.end(bank))
+  quick = fitting.fit(items, start, end)
+
+  // Fetches crowd pieces into fewer banks, where the quick fit misses more often. A game that has
+  // none does without the cost of trying everything.
+  if puzzle.has_fetches { fitting.fit_exactly(items, start, end, quick, edit work) } else { quick }
 }
 
 // How many pieces are at their old addresses, and how many of those weren't waiting.
@@ -104,10 +109,10 @@ pub fn Draft.places(self, puzzle: Puzzle) -> Map<Id, Place> {
   places
 }
 
-pub fn Draft.far_call_rate(self, puzzle: Puzzle) -> Int {
+pub fn Draft.far_rate(self, puzzle: Puzzle) -> Int {
   puzzle.edges.sum(edge => {
-    from = @banks[edge.caller] else return 0
-    to = @banks[edge.callee] else return 0
+    from = @banks[edge.from] else return 0
+    to = @banks[edge.to] else return 0
     if puzzle.cartridge.sees(from, to) { 0 } else { edge.rate }
   })
 }

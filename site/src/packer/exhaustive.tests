@@ -37,7 +37,7 @@ pub fn possible_costs(layout: Layout) -> List<Cost> {
   })
 }
 
-// It's none if some code couldn't see its data.
+// It's none if some code couldn't see its data, or would switch itself out to fetch.
 fn switches_with(pieces: [Piece], banks: [Int], fixed_count: Int) -> Int? {
   var total = 0
   for id, piece in pieces {
@@ -46,6 +46,12 @@ fn switches_with(pieces: [Piece], banks: [Int], fixed_count: Int) -> Int? {
       if banks[call.callee] >= fixed_count and banks[call.callee] != banks[id] {
         total += 2 * call.rate
       }
+    }
+
+    for fetch in piece.fetches {
+      if banks[fetch.target] < fixed_count or banks[fetch.target] == banks[id] { continue }
+      if banks[id] >= fixed_count { return none }
+      total += 2 * fetch.rate
     }
   }
 

@@ -32,6 +32,78 @@ pub fn fit(items: [Item], start: Int, end: Int) -> Fit? {
   fill(pinned, items, by_size)
 }
 
+// Trying everything takes three times as long with each item that isn't pinned.
+const most_to_fit_exactly = 6
+
+// The best fit that there is, if the items are few. `quick` is what `fit` found, and is returned if
+// they're too many. The steps that this takes are added to `work`.
+pub fn fit_exactly(items: [Item], start: Int, end: Int, quick: Fit?, edit work: Int) -> Fit? {
+  loose = List.filled_by(items.size, at => at).filter(at => not items[at].is_pinned)
+  if loose.size > most_to_fit_exactly { return quick }
+  pinned = Strip.with_pins(items, start, end)
+  var best = quick else try fill_in_any_order(pinned, items, loose, edit work)
+
+  homed = loose.filter(at => items[at].home is not none)
+  if best.kept == items.size - loose.size + homed.size { return best }
+  settled = items.count(item => item.is_settled)
+  for staying in subsets_of(homed) {
+    work += loose.size
+    moving = loose.filter(at => not staying.has(at))
+    hoped = (settled - moving.count(at => items[at].is_settled), items.size - moving.size)
+    if hoped <= (best.undisturbed, best.kept) { continue }
+    strip = (copy pinned).with_at_home(items, staying) else continue
+    best = fill_in_any_order(strip, items, moving, edit work) else continue
+  }
+
+  best
+}
+
+// Each comes before its own subsets.
+fn subsets_of(members: [Int]) -> List<List<Int>> {
+  var subsets: List<List<Int>> = [[]]
+  for member in members { subsets = subsets.map(subset => subset + [member]) + subsets }
+  subsets
+}
+
+// It's none if one of those items no longer has room there.
+fn Strip.with_at_home(take self, items: [Item], staying: [Int]) -> Strip? {
+  for at in staying {
+    home = try items[at].home
+    if not @is_free(items[at], home) { return none }
+    _ = @put(at, items[at], home, is_firm: true)
+  }
+
+  self
+}
+
+// Items that fit at all still do when each, from the lowest up, slides down as far as it can. So
+// it's enough to know how low each set of them can end.
+fn fill_in_any_order(take strip: Strip, items: [Item], moving: [Int], edit work: Int) -> Fit? {
+  // A set has a bit for each slot in `moving`. Its entry is its lowest end, and the slot on top.
+  var lowest: List<(Int, Int)?> = List.filled(1 << moving.size, none)
+  lowest[0] = (strip.start, 0)
+  for set in 0..lowest.size {
+    (floor, _) = lowest[set] else continue
+    work += moving.size
+    for slot, at in moving {
+      larger = set | (1 << slot)
+      if larger == set { continue }
+      top = (strip.first_gap(items[at], from: floor) else continue) + items[at].size
+      if lowest[larger].map(((known, _)) => top < known) else true { lowest[larger] = (top, slot) }
+    }
+  }
+
+  var left = lowest.size - 1
+  while left > 0 {
+    (top, slot) = try lowest[left]
+    item = items[moving[slot]]
+    _ = strip.put(moving[slot], item, top - item.size, is_firm: true)
+    left -= 1 << slot
+  }
+
+  strip.to_fit(items)
+}
+
 fn align_up(address: Int, alignment: Int) -> Int { address.ceil_div(alignment) * alignment }
 
 // The bytes that are lost if another item of the same alignment comes next.
@@ -102,12 +174,12 @@ fn Strip.holds(self, item: Item, address: Int) -> Bool {
   @start <= address <= @end - item.size and address % item.alignment == 0
 }
 
-fn Strip.first_gap(self, item: Item) -> Int? {
-  var floor = @start
+fn Strip.first_gap(self, item: Item, from: Int = 0) -> Int? {
+  var floor = max(@start, from)
   for block in @blocks {
     is_large_enough = block.start - floor >= item.size
     if is_large_enough and align_up(floor, item.alignment) + item.size <= block.start { break }
-    floor = block.end
+    floor = max(floor, block.end)
   }
 
   address = align_up(floor, item.alignment)

@@ -41,7 +41,13 @@ test "a fit is aligned, inside the bank and free of overlaps" (drawn: List<(Smal
     home: home.map(it => Int(it)),
   })
 
-  found = fit(items, 32, 288) else {
+  var work = 0
+  quick = fit(items, 32, 288)
+  found = (if each(false, true) {
+    fit_exactly(items, 32, 288, quick, edit work)
+  } else {
+    quick
+  }) else {
     expect items.sum(item => item.size + item.alignment - 1) > 256
     return
   }
@@ -51,4 +57,18 @@ test "a fit is aligned, inside the bank and free of overlaps" (drawn: List<(Smal
     expect address >= 32 and address % items[at].alignment == 0
     for byte in address..address + items[at].size { expect not replace(edit is_taken[byte], true) }
   }
+}
+
+test "trying everything finds an order that the quick fit misses" {
+  items = [
+    Item { size: 2, home: 50, is_pinned: true, is_settled: true },
+    Item { size: 30 },
+    Item { size: 25 },
+    Item { size: 25 },
+    Item { size: 18 },
+  ]
+  var work = 0
+  expect fit(items, 0, 100) is none
+  found = fit_exactly(items, 0, 100, none, edit work) else panic("they fit")
+  expect found.addresses.map(address => address < 50) == [false, false, true, true, false]
 }

@@ -74,19 +74,55 @@ test "a piece that keeps waiting doesn't excuse a move that saves no switches" {
   expect is_setback(better, worse) and not is_setback(worse, better)
 }
 
+fn banks_of(layout: Layout) -> List<Int> {
+  layout.pieces.map((_, piece) => piece.place()?.bank else -1)
+}
+
+test "a player goes in the fixed bank with its two busiest songs, and needs such a bank" {
+  songs = List.filled_by(6, i => art("song{i + 1}", 3000))
+  player = code("player", 1500, fetches: [(1, 60), (2, 50), (3, 4), (4, 3), (5, 2), (6, 1)])
+  hardware = Cartridge { bank_size: 8192, bank_count: 8, fixed_count: 1 }
+  packed = pack(layout_of([player] + songs, hardware), :fewest_switches, seed: each(0..3))
+  expect packed.is_complete() and switches(packed) == 20
+  expect packed.ids_where(piece => piece.place()?.bank == 0) == [0, 1, 2]
+
+  unfixed = layout_of([player] + songs, Cartridge { ..hardware, fixed_count: 0 })
+  expect pack(unfixed, :fewest_switches).waiting() == [0]
+}
+
+fn with_boot_rate(layout: Layout, rate: Int) -> Layout {
+  edits.with_piece(layout, 0, code("boot", 400, pin(0, 0), calls: [(1, rate)]))
+}
+
+test "a loader moves into the fixed bank and out again, as calls to it outweigh its fetches" {
+  seed = each(0..3)
+  game = layout_of(
+    [code("boot", 400), code("loader", 300, fetches: [(2, 30)]), art("map", 700)],
+    Cartridge { ..small, bank_count: 3 },
+  )
+  together = pack(with_boot_rate(game, 1), :fewest_switches, seed: seed)
+  expect banks_of(together) is [0, 1, 1] | [0, 2, 2] and switches(together) == 2
+  apart = pack(with_boot_rate(together, 100), :fewest_switches, seed: seed)
+  expect banks_of(apart) == [0, 0, banks_of(together)[2]] and switches(apart) == 60
+  expect switches(pack(with_boot_rate(apart, 1), :fewest_switches, seed: seed)) == 2
+}
+
 test "there may be nothing to pack" {
   expect pack(layout_of([]), :fewest_switches) == layout_of([])
 }
 
 // Four pieces of code and three of data, with links at random.
-fn small_game(seed: Int) -> Layout {
+fn small_game(seed: Int, has_fetches: Bool) -> Layout {
   var rng = random.new(seed)
   pieces = List.filled_by(7, id => {
     size = 50 + rng.below(600)
     if id >= 4 { return art("p{id}", size) }
     reads = [4, 5, 6].filter(_ => rng.chance(0.3))
     calls = [0, 1, 2, 3].filter(_ => rng.chance(0.5)).map(it => (it, 1 + rng.below(99)))
-    code("p{id}", size, reads: reads, calls: calls)
+    fetches = [4, 5, 6]
+      .filter(it => has_fetches and not reads.has(it) and rng.chance(0.4))
+      .map(it => (it, 1 + rng.below(99)))
+    code("p{id}", size, reads: reads, calls: calls, fetches: fetches)
   })
 
   layout_of(pieces, Cartridge { bank_size: 1024, bank_count: 3, fixed_count: rng.below(3) })
@@ -108,6 +144,13 @@ fn fewest_possible_switches(layout: Layout) -> Int? {
             total += 2 * call.rate
           }
         }
+
+        for fetch in piece.fetches {
+          if banks[fetch.target] >= fixed and banks[fetch.target] != banks[i] {
+            if banks[i] >= fixed { return none }
+            total += 2 * fetch.rate
+          }
+        }
       }
 
       if used.all(bytes => bytes <= 1024) { some(total) } else { none }
@@ -117,8 +160,9 @@ fn fewest_possible_switches(layout: Layout) -> Int? {
 
 test "small games get the best packing that there is" {
   set_time_limit(120s)
+  has_fetches = each(false, true)
   for seed in 0..100 {
-    layout = small_game(seed)
+    layout = small_game(seed, has_fetches)
     packed = pack(layout, :fewest_switches, rounds: 2000)
     found = if packed.is_complete() { some(switches(packed)) } else { none }
     expect (seed, found) == (seed, fewest_possible_switches(layout))
@@ -152,7 +196,7 @@ fn edited(layout: Layout, step: Step) -> (Int, Piece)? {
 }
 
 test "through any session, pins stay, and packing only ever helps" (seed: u8, steps: List<Step>) {
-  var layout = pack(small_game(seed), :fewest_switches, rounds: 40)
+  var layout = pack(small_game(seed, has_fetches: false), :fewest_switches, rounds: 40)
   for step in steps {
     before = copy layout
     change = edited(before, step)
@@ -310,4 +354,47 @@ test "a crowded bank or an overfull cartridge doesn't keep the search going" {
 
   overfull = edits.with_cartridge(large_game(128), two_banks)
   expect 0 < pack(overfull, :fewest_switches, rounds: 4000).waiting().size < 350
+}
+
+// Each switchable bank has a loader and the eleven pieces that it fetches. Four players fill the
+// fixed bank, and fetch from all over.
+fn planned_game_with_fetches(banks: Int) -> Layout {
+  var rng = random.new(banks), pieces = List<Piece>()
+  for bank in 1..=banks {
+    var address = 8192
+    for slot in 0..12 {
+      (id, size) = (pieces.size, 580 + rng.below(90))
+      if slot == 0 {
+        stranger = ((id + 12 * (1 + rng.below(banks - 1))) % (12 * banks), 1 + rng.below(9))
+        fetches = List.filled_by(11, i => (id + 1 + i, 1 + rng.below(60)))
+        pieces.push(code("p{id}", size, at(bank, address), calls: [stranger], fetches: fetches))
+      } else {
+        pieces.push(art("p{id}", size, at(bank, address)))
+      }
+
+      address += size
+    }
+  }
+
+  data = List.filled_by(pieces.size, id => id).filter(id => id % 12 != 0)
+  for i in 0..4 {
+    fetches = data.filter(_ => rng.chance(0.3)).map(id => (id, 1 + rng.below(5)))
+    pieces.push(code("player{i}", 2000, at(0, 2000 * i), fetches: fetches))
+  }
+
+  layout_of(pieces, Cartridge { bank_size: 8192, bank_count: banks + 1, fixed_count: 1 })
+}
+
+test "376 pieces with fetches are packed as well as their plan, and Fit in returns them to it" {
+  set_time_limit(120s)
+  plan = planned_game_with_fetches(31)
+  unplaced = layout_of(
+    plan.pieces.map((_, piece) => Piece { ..piece, spot: :waiting(none) }),
+    plan.cartridge,
+  )
+  packed = pack(unplaced, :fewest_switches, seed: each(0..2))
+  expect packed.is_complete() and switches(packed) <= switches(plan)
+
+  halved = edits.with_cartridge(plan, Cartridge { ..plan.cartridge, bank_count: 17 })
+  expect pack(edits.with_cartridge(halved, plan.cartridge), :fewest_moves) == plan
 }

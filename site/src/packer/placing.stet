@@ -8,8 +8,14 @@ import ./puzzle { Puzzle }
 // What matters most, once as much as possible is on the cartridge. The other breaks ties.
 pub type Goal = fewest_switches | fewest_moves
 
-// How often shared data is sent to a fixed bank before it has to be.
+// How often shared data, or code that fetches, is sent to a fixed bank before it has to be.
 const eager_hoist_chance = 0.3
+
+// How often code that can go nowhere else gets the first pick of the fixed banks.
+const needed_hoist_chance = 0.9
+
+// How often code and what it fetches are first tried in one bank, and not one by one.
+const gather_chance = 0.7
 
 // How often a piece takes any bank that it can, and not the best one.
 const whim_chance = 0.1
@@ -19,9 +25,30 @@ pub fn place_waiting(edit draft: Draft, puzzle: Puzzle, goal: Goal, edit rng: Rn
   rng.shuffle(edit waiting)
   if rng.chance(0.5) { waiting.sort_by(at => -weight_of(puzzle, at)) }
 
+  // If fetched data were scattered first, its code would be left with only the fixed banks, which
+  // might be full by then. So that code goes first, to a fixed bank or else along with its data.
+  fetchers = waiting.filter(at => puzzle.nodes[at].is_fetcher())
+  for at in fetchers.sorted_by(at => not puzzle.nodes[at].needs_fixed_bank) {
+    chance = if puzzle.nodes[at].needs_fixed_bank {
+      needed_hoist_chance
+    } else {
+      eager_hoist_chance
+    }
+
+    if rng.chance(chance) { _ = hoist(edit draft, puzzle, at, edit rng) }
+  }
+
   for at in waiting {
-    is_shared = not puzzle.nodes[at].is_code and puzzle.nodes[at].partners.size > 1
-    if is_shared and rng.chance(eager_hoist_chance) { _ = hoist(edit draft, puzzle, at, edit rng) }
+    if not (puzzle.nodes[at].is_shared() and draft.is_waiting(at)) { continue }
+    if rng.chance(eager_hoist_chance) { _ = hoist(edit draft, puzzle, at, edit rng) }
+  }
+
+  if not fetchers.is_empty() and rng.chance(gather_chance) {
+    for at in fetchers {
+      if draft.is_waiting(at) and gathered(draft, puzzle, at) is some(bundle) {
+        _ = place_with(edit draft, puzzle, at, bundle, goal, edit rng)
+      }
+    }
   }
 
   for at in waiting {
@@ -38,24 +65,43 @@ fn weight_of(puzzle: Puzzle, at: Int) -> Int {
   puzzle.nodes[at].size + puzzle.nodes[at].partners.sum(it => puzzle.nodes[it].size)
 }
 
-// Puts data in a fixed bank, where all code can see it.
+// Puts data in a fixed bank, where all code can see it, or code, where it can fetch anything.
 fn hoist(edit draft: Draft, puzzle: Puzzle, at: Int, edit rng: Rng) -> Bool {
   fixed = List.filled_by(puzzle.cartridge.fixed_count, bank => bank)
-  bank = rng.choice(fixed.filter(it => draft.has_room(puzzle, [at], it))) else return false
-  draft.add(puzzle, at, bank)
+  bundle = with_own_data(draft, puzzle, at)
+  open = fixed.filter(
+    it => keeps_sight(draft, puzzle, bundle, it) and draft.has_room(puzzle, bundle, it)
+  )
+  bank = rng.choice(open) else return false
+  for member in bundle { draft.add(puzzle, member, bank) }
   true
 }
 
 // Puts a piece in the best bank that has room for it and for all that has to go with it.
 fn place(edit draft: Draft, puzzle: Puzzle, at: Int, goal: Goal, edit rng: Rng) -> Bool {
-  (for_switchable, for_fixed) = (bundle_of(draft, puzzle, at), with_own_data(draft, puzzle, at))
+  place_with(edit draft, puzzle, at, bundle_of(draft, puzzle, at), goal, edit rng)
+}
+
+// `for_switchable` is what goes in if the bank that's chosen is a switchable one.
+fn place_with(
+  edit draft: Draft,
+  puzzle: Puzzle,
+  at: Int,
+  for_switchable: [Int],
+  goal: Goal,
+  edit rng: Rng,
+) -> Bool {
+  for_fixed = with_own_data(draft, puzzle, at)
   draft.work += 3 * puzzle.cartridge.bank_count * for_switchable.size
   is_whim = rng.chance(whim_chance)
 
   var best: (Rank, Int)? = none
   for bank in 0..puzzle.cartridge.bank_count {
-    bundle = if puzzle.cartridge.is_fixed(bank) { for_fixed[..] } else { for_switchable[..] }
-    if not keeps_sight(draft, puzzle, bundle, bank) { continue }
+    bundle = if puzzle.cartridge.is_fixed(bank) { for_fixed[..] } else { for_switchable }
+    if not (keeps_sight(draft, puzzle, bundle, bank) and keeps_reach(draft, puzzle, bundle, bank)) {
+      continue
+    }
+
     luck = rng.below(1000)
     rank = if is_whim { Rank { luck } } else { rank_of(draft, puzzle, bundle, bank, goal, luck) }
     is_better = best.map(((best_rank, _)) => rank < best_rank) else true
@@ -63,7 +109,7 @@ fn place(edit draft: Draft, puzzle: Puzzle, at: Int, goal: Goal, edit rng: Rng) 
   }
 
   (_, bank) = best else return false
-  for member in if puzzle.cartridge.is_fixed(bank) { for_fixed } else { for_switchable } {
+  for member in if puzzle.cartridge.is_fixed(bank) { for_fixed[..] } else { for_switchable } {
     draft.add(puzzle, member, bank)
   }
 
@@ -77,6 +123,29 @@ fn bundle_of(draft: Draft, puzzle: Puzzle, at: Int) -> List<Int> {
   while next < bundle.size {
     for partner in puzzle.nodes[bundle[next]].partners {
       if draft.is_waiting(partner) { bundle.push_unique(partner) }
+    }
+
+    next += 1
+  }
+
+  bundle
+}
+
+// A bundle that follows fetches as well as reads. It's none if that's more than a bank holds.
+fn gathered(draft: Draft, puzzle: Puzzle, at: Int) -> List<Int>? {
+  var bundle: List<Int> = [at], next = 0, bytes = puzzle.nodes[at].size
+  while next < bundle.size {
+    node = puzzle.nodes[bundle[next]]
+    for partner in node.partners + node.fetch_partners {
+      if not draft.is_waiting(partner)
+          or puzzle.nodes[partner].needs_fixed_bank
+          or bundle.has(partner) {
+        continue
+      }
+
+      bundle.push(partner)
+      bytes += puzzle.nodes[partner].size
+      if bytes > puzzle.cartridge.bank_size { return none }
     }
 
     next += 1
@@ -101,23 +170,31 @@ fn keeps_sight(draft: Draft, puzzle: Puzzle, bundle: [Int], bank: Int) -> Bool {
   }))
 }
 
+fn keeps_reach(draft: Draft, puzzle: Puzzle, bundle: [Int], bank: Int) -> Bool {
+  bundle.all(at => puzzle.nodes[at].fetch_partners.all(partner => {
+    theirs = draft.banks[partner] else return true
+    (running, target) = if puzzle.nodes[at].is_code { (bank, theirs) } else { (theirs, bank) }
+    puzzle.cartridge.may_fetch(running, target)
+  }))
+}
+
 // Lower is better. A tie spares the fixed banks, whose room is worth the most.
 data Rank { first: Int = 0, second: Int = 0, is_fixed: Bool = false, luck: Int }
 Rank is Ordered
 
 fn rank_of(draft: Draft, puzzle: Puzzle, bundle: [Int], bank: Int, goal: Goal, luck: Int) -> Rank {
-  far = bundle.sum(at => far_call_rate_in(draft, puzzle, at, bank))
+  far = bundle.sum(at => far_rate_in(draft, puzzle, at, bank))
   away = bundle.count(at => puzzle.nodes[at].home?.bank != bank)
   (first, second) = if goal == :fewest_switches { (far, away) } else { (away, far) }
   Rank { first, second, is_fixed: puzzle.cartridge.is_fixed(bank), luck }
 }
 
-// The far calls that a waiting piece would make and get in this bank.
-fn far_call_rate_in(draft: Draft, puzzle: Puzzle, at: Int, bank: Int) -> Int {
+// The far calls and fetches that a waiting piece would make and get in this bank.
+fn far_rate_in(draft: Draft, puzzle: Puzzle, at: Int, bank: Int) -> Int {
   puzzle.nodes[at].edges.sum(edge => {
-    is_caller = edge.caller == at
-    theirs = draft.banks[if is_caller { edge.callee } else { edge.caller }] else return 0
-    (from, to) = if is_caller { (bank, theirs) } else { (theirs, bank) }
+    is_outgoing = edge.from == at
+    theirs = draft.banks[if is_outgoing { edge.to } else { edge.from }] else return 0
+    (from, to) = if is_outgoing { (bank, theirs) } else { (theirs, bank) }
     if puzzle.cartridge.sees(from, to) { 0 } else { edge.rate }
   })
 }

@@ -7,7 +7,8 @@ import ../rules/layout { Layout }
 import ../rules/piece { Id, Piece }
 import ./fitting { Item }
 
-pub data Edge { caller: Int, callee: Int, rate: Int }
+// A call or a fetch, which cost the same.
+pub data Edge { from: Int, to: Int, rate: Int }
 
 pub data Node {
   id: Id,
@@ -17,11 +18,20 @@ pub data Node {
   is_pinned: Bool,
   was_placed: Bool,
   home: Place?,
+  // It's code that fetches more than could ever be in view with it, so it has to switch banks.
+  needs_fixed_bank: Bool,
   // For code, the data that it reads. For data, the code that reads it.
   partners: List<Int> = [],
-  // The calls that it makes, and those that it gets.
+  // For code, the data that it fetches. For data, the code that fetches it.
+  fetch_partners: List<Int> = [],
+  // The calls and fetches that it makes, and those that it gets.
   edges: List<Edge> = [],
 }
+
+pub fn Node.is_fetcher(self) -> Bool { @is_code and not @fetch_partners.is_empty() }
+
+// It's data that several pieces of code read or fetch.
+pub fn Node.is_shared(self) -> Bool { not @is_code and @partners.size + @fetch_partners.size > 1 }
 
 pub fn Node.item_in(self, bank: Int) -> Item {
   home = if @home is some(place) and place.bank == bank { some(Int(place.address)) } else { none }
@@ -41,6 +51,7 @@ pub type Puzzle {
   pub readonly edges: List<Edge>,
   pub readonly open_runs: List<Int>,
   pub readonly placed_count: Int,
+  pub readonly has_fetches: Bool,
 }
   // The search may look into any bank that a puzzle names.
   claim every node in @nodes {
@@ -56,6 +67,7 @@ pub fn Puzzle.of(layout: Layout) -> Puzzle {
     is_pinned: piece.is_pinned(),
     was_placed: not piece.is_waiting(),
     home: home_of(piece, layout.cartridge),
+    needs_fixed_bank: needs_fixed_bank(layout, piece),
   })
 
   var edges = List<Edge>()
@@ -67,16 +79,31 @@ pub fn Puzzle.of(layout: Layout) -> Puzzle {
     }
 
     for call in piece.calls {
-      edge = Edge { caller: at, callee: position_of(layout, call.callee), rate: call.rate }
-      edges.push(edge)
-      for end in [edge.caller, edge.callee] { nodes[end].edges.push(edge) }
+      edges.push(Edge { from: at, to: position_of(layout, call.callee), rate: call.rate })
     }
+
+    for fetch in piece.fetches {
+      target = position_of(layout, fetch.target)
+      edges.push(Edge { from: at, to: target, rate: fetch.rate })
+      nodes[at].fetch_partners.push(target)
+      nodes[target].fetch_partners.push(at)
+    }
+  }
+
+  for edge in edges {
+    for end in [edge.from, edge.to] { nodes[end].edges.push(edge) }
   }
 
   pins_alone = edits.rearranged(layout, Map()) catch _ { panic("the pins alone keep the rules") }
   open_runs = map_banks(pins_alone).map(bank => bank.largest_gap())
   placed_count = nodes.count(node => node.was_placed)
-  Puzzle { cartridge: layout.cartridge, nodes, edges, open_runs, placed_count }
+  has_fetches = nodes.any(node => not node.fetch_partners.is_empty())
+  Puzzle { cartridge: layout.cartridge, nodes, edges, open_runs, placed_count, has_fetches }
+}
+
+fn needs_fixed_bank(layout: Layout, piece: Piece) -> Bool {
+  in_view = (layout.cartridge.fixed_count + 1) * layout.cartridge.bank_size
+  piece.size + piece.fetches.sum(fetch => layout.pieces[fetch.target].size) > in_view
 }
 
 // A waiting piece may have last been in a bank that this cartridge doesn't have. It can't go back

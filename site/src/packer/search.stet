@@ -80,7 +80,7 @@ data Score { waiting_bytes: Int, first: Int, second: Int, third: Int }
 Score is Ordered
 
 fn Score.of(draft: Draft, puzzle: Puzzle, goal: Goal, kept: Kept) -> Score {
-  (far, moves) = (draft.far_call_rate(puzzle), puzzle.nodes.size - kept.all)
+  (far, moves) = (draft.far_rate(puzzle), puzzle.nodes.size - kept.all)
   displaced = puzzle.placed_count - kept.placed
   (first, second, third) = if goal == :fewest_switches {
     (far, moves, displaced)

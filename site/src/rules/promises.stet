@@ -1,6 +1,9 @@
 // What the claims in edits.stet promise. None of this runs.
 import ./cartridge { Cartridge }
-import ./layout { Layout, fetches_safely, has_sound_links, is_seated, keeps_rules, sees_its_data, stands_apart, switches_itself_out }
+import ./layout {
+  Layout, fetches_safely, has_sound_links, is_seated, keeps_rules, sees_its_data, stands_apart,
+  switches_itself_out,
+}
 import ./piece { Id, Piece, Pieces }
 
 // The same game on the same cartridge, with the same pins at the same addresses.
@@ -34,7 +37,9 @@ pub spec fn is_left_alone(after: Layout, id: Id, piece: Piece) -> Bool {
     or not sees_its_data(after.cartridge, after.pieces, piece)
     or not fetches_safely(after.cartridge, after.pieces, piece)
     or (any _, code in after.pieces {
-      code.is_pinned() and code.has_fetch_of(id) and switches_itself_out(after.cartridge, code, piece)
+      code.is_pinned()
+        and code.has_fetch_of(id)
+        and switches_itself_out(after.cartridge, code, piece)
     })
     or any _, code in after.pieces {
       code.reads.has(id)
@@ -85,7 +90,9 @@ spec fn clashes(cartridge: Cartridge, piece: Piece, other_id: Id, other: Piece) 
   is_unseen = piece.reads.has(other_id) and is_hidden_from(cartridge, piece, other)
   is_out_of_reach = piece.has_fetch_of(other_id) and switches_itself_out(cartridge, piece, other)
   piece.name == other.name
-    or (piece.is_pinned() and other.is_pinned() and (piece.overlaps(other) or is_unseen or is_out_of_reach))
+    or (piece.is_pinned()
+      and other.is_pinned()
+      and (piece.overlaps(other) or is_unseen or is_out_of_reach))
 }
 
 pub proof fn lifting_adds_no_cause(cartridge: Cartridge, before: Pieces, after: Pieces) {
