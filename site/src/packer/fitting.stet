@@ -88,7 +88,7 @@ fn fill_in_any_order(take strip: Strip, items: [Item], moving: [Int], edit work:
     for slot, at in moving {
       larger = set | (1 << slot)
       if larger == set { continue }
-      top = (strip.first_gap(items[at], from: floor) else continue) + items[at].size
+      top = (strip.first_gap_from(items[at], floor) else continue) + items[at].size
       if lowest[larger].map(((known, _)) => top < known) else true { lowest[larger] = (top, slot) }
     }
   }
@@ -174,12 +174,19 @@ fn Strip.holds(self, item: Item, address: Int) -> Bool {
   @start <= address <= @end - item.size and address % item.alignment == 0
 }
 
-fn Strip.first_gap(self, item: Item, from: Int = 0) -> Int? {
-  var floor = max(@start, from)
-  for block in @blocks {
+fn Strip.first_gap(self, item: Item) -> Int? { @gap_among(@blocks, item, @start) }
+
+fn Strip.first_gap_from(self, item: Item, from: Int) -> Int? {
+  @gap_among(@blocks[@blocks.partition_point(block => block.end <= from)..], item, from)
+}
+
+// `above` has the blocks that end above `from`.
+fn Strip.gap_among(self, above: [Block], item: Item, from: Int) -> Int? {
+  var floor = from
+  for block in above {
     is_large_enough = block.start - floor >= item.size
     if is_large_enough and align_up(floor, item.alignment) + item.size <= block.start { break }
-    floor = max(floor, block.end)
+    floor = block.end
   }
 
   address = align_up(floor, item.alignment)

@@ -27,36 +27,39 @@ pub fn place_waiting(edit draft: Draft, puzzle: Puzzle, goal: Goal, edit rng: Rn
 
   // If fetched data were scattered first, its code would be left with only the fixed banks, which
   // might be full by then. So that code goes first, to a fixed bank or else along with its data.
-  fetchers = waiting.filter(at => puzzle.nodes[at].is_fetcher())
-  for at in fetchers.sorted_by(at => not puzzle.nodes[at].needs_fixed_bank) {
-    chance = if puzzle.nodes[at].needs_fixed_bank {
-      needed_hoist_chance
-    } else {
-      eager_hoist_chance
-    }
-
-    if rng.chance(chance) { _ = hoist(edit draft, puzzle, at, edit rng) }
-  }
-
+  if puzzle.has_fetches { hoist_fetchers(edit draft, puzzle, waiting, edit rng) }
   for at in waiting {
     if not (puzzle.nodes[at].is_shared() and draft.is_waiting(at)) { continue }
     if rng.chance(eager_hoist_chance) { _ = hoist(edit draft, puzzle, at, edit rng) }
   }
 
-  if not fetchers.is_empty() and rng.chance(gather_chance) {
-    for at in fetchers {
-      if draft.is_waiting(at) and gathered(draft, puzzle, at) is some(bundle) {
-        _ = place_with(edit draft, puzzle, at, bundle, goal, edit rng)
-      }
-    }
-  }
-
+  if puzzle.has_fetches { gather_fetchers(edit draft, puzzle, waiting, goal, edit rng) }
   for at in waiting {
     // If a bundle fits nowhere, moving some of its data to a fixed bank makes it smaller.
     while draft.is_waiting(at) and not place(edit draft, puzzle, at, goal, edit rng) {
       var data = bundle_of(draft, puzzle, at).filter(it => not puzzle.nodes[it].is_code)
       rng.shuffle(edit data)
       if not data.any(it => hoist(edit draft, puzzle, it, edit rng)) { break }
+    }
+  }
+}
+
+fn hoist_fetchers(edit draft: Draft, puzzle: Puzzle, waiting: [Int], edit rng: Rng) {
+  fetchers = waiting.filter(at => puzzle.nodes[at].is_fetcher())
+  for at in fetchers.sorted_by(at => not puzzle.nodes[at].needs_fixed_bank) {
+    is_needed = puzzle.nodes[at].needs_fixed_bank
+    if rng.chance(if is_needed { needed_hoist_chance } else { eager_hoist_chance }) {
+      _ = hoist(edit draft, puzzle, at, edit rng)
+    }
+  }
+}
+
+fn gather_fetchers(edit draft: Draft, puzzle: Puzzle, waiting: [Int], goal: Goal, edit rng: Rng) {
+  fetchers = waiting.filter(at => puzzle.nodes[at].is_fetcher())
+  if fetchers.is_empty() or not rng.chance(gather_chance) { return }
+  for at in fetchers {
+    if draft.is_waiting(at) and gathered(draft, puzzle, at) is some(bundle) {
+      _ = place_with(edit draft, puzzle, at, bundle, goal, edit rng)
     }
   }
 }
@@ -98,10 +101,8 @@ fn place_with(
   var best: (Rank, Int)? = none
   for bank in 0..puzzle.cartridge.bank_count {
     bundle = if puzzle.cartridge.is_fixed(bank) { for_fixed[..] } else { for_switchable }
-    if not (keeps_sight(draft, puzzle, bundle, bank) and keeps_reach(draft, puzzle, bundle, bank)) {
-      continue
-    }
-
+    if not keeps_sight(draft, puzzle, bundle, bank) { continue }
+    if puzzle.has_fetches and not keeps_reach(draft, puzzle, bundle, bank) { continue }
     luck = rng.below(1000)
     rank = if is_whim { Rank { luck } } else { rank_of(draft, puzzle, bundle, bank, goal, luck) }
     is_better = best.map(((best_rank, _)) => rank < best_rank) else true
