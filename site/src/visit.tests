@@ -25,6 +25,23 @@ pub const tiny_game = """
 
   """
 
+// player's fetches of waltz (60) and intro (5), and its call to mixer (5), make 140 switches.
+pub const music_game = """
+  cartridge 4 x 1K fixed 1
+
+  code player 400 at 0:$0000
+    calls mixer 5
+    fetches intro 5
+    fetches waltz 60
+    fetches drums 10
+  code mixer 200 at 2:$0400
+    fetches waltz 7
+  music intro 800 at 1:$0400
+  music waltz 600 at 2:$0500
+  music drums 300 at 0:$0200
+
+  """
+
 // A project as the page keeps it in the browser's storage.
 pub fn as_saved(text: Str) -> Text {
   "\{\"layout\":{json.encode(project_text.read(text).stand_in())}}"

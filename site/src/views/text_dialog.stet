@@ -55,7 +55,7 @@ pub view TextDialog() {
     on.save={save() catch e { @problem = e }}
   >
     <p class="muted">
-      "Each piece has a kind, a name and a size, and code lists its reads and its calls a second below it. New pieces need no address. Save doesn't keep comments."
+      "Each piece has a kind, a name and a size, and code lists its reads, and its calls and fetches a second, below it. New pieces need no address. Save doesn't keep comments."
     </p>
     // Escape is how the keyboard leaves this field, so it mustn't close the dialog.
     <CodeField

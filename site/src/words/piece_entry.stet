@@ -46,7 +46,7 @@ pub fn PieceEntry.to_piece(self, spot: Spot) -> Piece fails Mistake {
 
   if piece.is_code() {
     piece.reads = @reads
-    piece.calls = @calls.map(call => Call { callee: call.callee, rate: entries.rate(call.rate) })
+    piece.calls = @calls.map(call => Call { callee: call.callee, rate: entries.rate(call.rate, :call) })
   }
 
   piece

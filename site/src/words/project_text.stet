@@ -4,11 +4,12 @@
 //     code player 900 at 1:$2000   # A piece may be `at` a place, `pinned` there, or neither.
 //       reads sprites
 //       calls physics 60
+//       fetches waltz 60
 //     graphics sprites 2K align 256 pinned 1:$3000
 import ../rules/cartridge { Cartridge }
 import ../rules/edits
 import ../rules/layout { Layout }
-import ../rules/piece { Call, Id, Kind, Piece, Pieces }
+import ../rules/piece { Call, Fetch, Id, Kind, Piece, Pieces }
 import ./entries { Mistake }
 import ./faults
 import ./numbers { place_text }
@@ -22,6 +23,10 @@ pub fn write(layout: Layout) -> Text {
     if not names.is_empty() { text.add("  reads {names.join(" ")}\n") }
     for call in piece.calls {
       text.add("  calls {layout.pieces[call.callee].name} {call.rate}\n")
+    }
+
+    for fetch in piece.fetches {
+      text.add("  fetches {layout.pieces[fetch.target].name} {fetch.rate}\n")
     }
   }
 
@@ -83,9 +88,15 @@ fn Reader.read_line(edit self, words: [Str]) fails Mistake {
       (code, target) = (@latest_code(), @id_of(name))
       @pieces[code].reads.push_unique(target)
     }
-    ["calls", name, rate] => @add_call(Call { callee: @id_of(name), rate: entries.rate(rate) })
+    ["calls", name, rate] =>
+      @add_call(Call { callee: @id_of(name), rate: entries.rate(rate, :call) })
     ["calls", ..] => fail Mistake {
       message: "Write a call with its rate, as in “calls physics 60”.",
+    }
+    ["fetches", name, rate] =>
+      @add_fetch(Fetch { target: @id_of(name), rate: entries.rate(rate, :fetch) })
+    ["fetches", ..] => fail Mistake {
+      message: "Write a fetch with its rate, as in “fetches waltz 60”.",
     }
     else => @add_piece(read_piece(words))
   }
@@ -106,6 +117,15 @@ fn Reader.add_call(edit self, call: Call) fails Mistake {
   @pieces[code].calls.push(call)
 }
 
+fn Reader.add_fetch(edit self, fetch: Fetch) fails Mistake {
+  code = @latest_code()
+  if @pieces[code].has_fetch_of(fetch.target) {
+    fail Mistake { message: "That fetch is already listed." }
+  }
+
+  @pieces[code].fetches.push(fetch)
+}
+
 fn Reader.id_of(self, name: Str) -> Id fails Mistake {
   @ids.get(name) else fail Mistake { message: "There's no piece named {name}." }
 }
@@ -113,12 +133,12 @@ fn Reader.id_of(self, name: Str) -> Id fails Mistake {
 fn Reader.latest_code(self) -> Id fails Mistake {
   id = @pieces.size - 1
   if @pieces.get(id) is some(piece) and piece.is_code() { return id }
-  fail Mistake { message: "Reads and calls go under a piece of code." }
+  fail Mistake { message: "Reads, calls and fetches go under a piece of code." }
 }
 
 fn read_piece(words: [Str]) -> Piece fails Mistake {
   kind = Kind.from_name(words[0]) else fail Mistake {
-    message: "“{words[0]}” isn't code, graphics, music, level, data, reads or calls.",
+    message: "“{words[0]}” isn't code, graphics, music, level, data, reads, calls or fetches.",
   }
 
   [_, name, size, ..] = words else fail Mistake { message: "A piece needs a name and a size." }

@@ -1,5 +1,6 @@
 import ../rules/generated { any_project }
 import ../rules/samples { art, at, code, layout_of, pin, spots, was_at }
+import ../visit { music_game }
 
 const heading = "cartridge 4 x 1K fixed 1\n"
 
@@ -71,6 +72,7 @@ test "a mistake is reported with its line" {
     "reads nobody",
     "calls main",
     "calls main 0",
+    "fetches main",
     "cartridge 2 x 1K fixed 1",
   )
   expect read("{heading}code main 1\n{line}") fails Unreadable { line: some(3), .. }
@@ -93,4 +95,36 @@ test "pins that clash are refused" {
     message: "a (pinned at 0:$0000) would overlap b (pinned at 0:$0008).",
     ..,
   }
+}
+
+test "fetches are written after the calls, and read wherever they are under their code" {
+  expect write(read(music_game)) == music_game
+  swapped =
+    music_game.replace("calls mixer 5\n  fetches intro 5", "fetches intro 5\n  calls mixer 5")
+  expect swapped != music_game and read(swapped) == read(music_game)
+}
+
+test "a wrong fetch is refused, and says why" {
+  (above, line, reason) = each(
+    ("fetches drums 10", "fetches mixer 1", "player fetches mixer, so that can't be code."),
+    ("fetches drums 10", "fetches intro 9", "That fetch is already listed."),
+    ("fetches drums 10", "reads drums", "player can't both read and fetch drums."),
+    ("fetches drums 10", "fetches nobody 1", "There's no piece named nobody."),
+    ("fetches waltz 7", "fetches drums 0", "A fetch happens from 1 to 1,000,000 times a second."),
+    ("800 at 1:$0400", "fetches drums 1", "Reads, calls and fetches go under a piece of code."),
+  )
+  expect failure_of(music_game.replace(above, "{above}\n  {line}")) == reason
+}
+
+fn failure_of(text: Str) -> Text? {
+  _ = read(text) catch e { return e.message }
+  none
+}
+
+test "a fetch that the text puts out of reach lifts one piece, unless both are pinned" {
+  apart = music_game.replace("waltz 600 at 2", "waltz 600 at 3")
+  expect read(apart).waiting() == [1]
+  expect read(apart.replace("mixer 200 at", "mixer 200 pinned")).waiting() == [3]
+  expect failure_of(apart.replace("00 at", "00 pinned"))
+    == "mixer (pinned at 2:$0400) would switch itself out to fetch waltz (pinned at 3:$0500)."
 }
