@@ -1,4 +1,4 @@
-// A piece's reads and calls, in both directions.
+// A piece's reads, calls and fetches, in both directions.
 import ./layout { Layout }
 import ./piece { Id }
 
@@ -7,9 +7,11 @@ pub table Relation | heading: Str {
   read_by          | "Read by"
   calls            | "Calls"
   called_by        | "Called by"
+  fetches | "Fetches"
+  fetched_by | "Fetched by"
 }
 
-// Only a call has a rate.
+// A read has no rate.
 pub data Link { relation: Relation, other: Id, rate: Int? = none }
 
 pub fn links_of(layout: Layout, id: Id) -> List<Link> {
@@ -20,10 +22,20 @@ pub fn links_of(layout: Layout, id: Id) -> List<Link> {
     links.push(Link { relation: :calls, other: call.callee, rate: call.rate })
   }
 
-  for other, caller in layout.pieces {
-    for call in caller.calls {
+  for fetch in piece.fetches {
+    links.push(Link { relation: :fetches, other: fetch.target, rate: fetch.rate })
+  }
+
+  for other, code in layout.pieces {
+    for call in code.calls {
       if call.callee == id {
         links.push(Link { relation: :called_by, other, rate: call.rate })
+      }
+    }
+
+    for fetch in code.fetches {
+      if fetch.target == id {
+        links.push(Link { relation: :fetched_by, other, rate: fetch.rate })
       }
     }
   }

@@ -5,7 +5,7 @@ import ../rules/edits { unused_id }
 import ../rules/piece { Id, Kind, Piece, alignments }
 import ../selection
 import ../words/entries { Mistake }
-import ../words/piece_entry { PieceEntry }
+import ../words/piece_entry { LinkEntry, PieceEntry, with_targets }
 import ./dialogs { FormDialog }
 
 pub view PieceDialog(id: Id?) {
@@ -80,27 +80,35 @@ view Basics(edit entry: PieceEntry) {
 }
 
 view LinkFields(id: Id?, edit entry: PieceEntry) {
+  live code = project.current.ids_where(piece => piece.is_code()).filter(other => other != id)
+  live data = project.current.ids_where(piece => not piece.is_code()).filter(other => other != id)
+
   <PiecePicker
     label="Reads"
-    offered={project.current.ids_where(piece => not piece.is_code()).filter(other => other != id)}
+    offered={@data}
     chosen={@entry.reads}
     on.change={@entry.reads = value}
   />
+  <RatedLinks label="Calls" preposition="to" offered={@code} links={edit @entry.calls}/>
+  <RatedLinks label="Fetches" preposition="of" offered={@data} links={edit @entry.fetches}/>
+}
+
+view RatedLinks(label: Literal, preposition: Str, offered: List<Id>, edit links: List<LinkEntry>) {
   <PiecePicker
-    label="Calls"
-    offered={project.current.ids_where(piece => piece.is_code()).filter(other => other != id)}
-    chosen={@entry.calls.map(call => call.callee)}
-    on.change={@entry.set_callees(value)}
+    label={label}
+    offered={offered}
+    chosen={@links.map(link => link.target)}
+    on.change={@links = with_targets(@links, value)}
   />
-  for index, call in @entry.calls {
+  for index, link in @links {
     <label class="rate">
-      <span>{name_of(call.callee)}</span>
+      <span>{name_of(link.target)}</span>
       <input
-        aria-label="Calls a second to {name_of(call.callee)}"
+        aria-label="{label} a second {preposition} {name_of(link.target)}"
         inputmode="numeric"
-        value={edit @entry.calls[index].rate}
+        value={edit @links[index].rate}
       />
-      <span class="muted">"calls a second"</span>
+      <span class="muted">"{label.lower_ascii()} a second"</span>
     </label>
   }
 }

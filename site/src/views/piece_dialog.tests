@@ -1,5 +1,5 @@
 import test_tabs { BrowserTab, css, open_tab, role }
-import ../visit { figures, open_game, pack_with, problem, select, whereabouts }
+import ../visit { figures, music_game, open_game, pack_with, problem, select, whereabouts }
 
 with test_tabs
 
@@ -91,4 +91,91 @@ test "an open form can't take out a pin that another tab has put in" {
   second.click("Pin here")
   first.click("Save")
   expect problem(first).starts_with("This piece was changed in another tab.")
+}
+
+fn add_fetch(tab: BrowserTab, code: Str, target: Str, rate: Str) {
+  edit_piece(tab, code)
+  pick(tab, "Fetches", target)
+  tab.type("Fetches a second of {target}", rate)
+  tab.click("Save")
+}
+
+fn on_shelf(tab: BrowserTab) -> List<Text> { tab.texts(css("#shelf .piece-link")) }
+
+test "a fetch is added in the form and saved, and one that isn't allowed lifts its code" {
+  set_time_limit(120s)
+  tab = open_game(music_game)
+  add_fetch(tab, "mixer", "drums", "9")
+  tab.reload()
+  expect on_shelf(tab).is_empty() and figures(tab)[0] == "140"
+  select(tab, "drums")
+  expect tab.texts(css(".links h3")) == ["Fetched by"]
+  expect tab.texts(css(".links li")) == ["player 10/s · bank 0", "mixer 9/s · bank 2"]
+
+  add_fetch(tab, "mixer", "intro", "1")
+  expect on_shelf(tab) == ["mixer"] and figures(tab)[0] == "130"
+  expect tab.texts(css("[data-relation=fetches] li"))
+    == ["waltz 7/s · bank 2", "drums 9/s · bank 0", "intro 1/s · bank 1"]
+  tab.click("Undo")
+  expect whereabouts(tab) == "In bank 2 at $0400–$04C7"
+}
+
+test "the form refuses a wrong fetch, and says why" {
+  set_time_limit(120s)
+  tab = open_game(music_game)
+  edit_piece(tab, "mixer")
+  pick(tab, "Reads", "waltz")
+  tab.click("Save")
+  expect problem(tab) == "mixer can't both read and fetch waltz."
+  tab.type("Fetches a second of waltz", "0")
+  tab.click("Save")
+  expect problem(tab) == "A fetch happens from 1 to 1,000,000 times a second."
+  tab.click("Cancel")
+  expect tab.is_disabled("Undo")
+}
+
+test "what's fetched can't become code, and code that becomes data loses its fetches" {
+  set_time_limit(120s)
+  tab = open_game(music_game)
+  edit_piece(tab, "intro")
+  tab.type("Kind", "code")
+  tab.click("Save")
+  expect problem(tab) == "player fetches intro, so that can't be code."
+  tab.click("Cancel")
+  edit_piece(tab, "player")
+  tab.type("Kind", "level")
+  tab.click("Save")
+  expect figures(tab)[0] == "0" and tab.count(css(".links")) == 0
+}
+
+fn pin_at(tab: BrowserTab, name: Str, place: Str) {
+  edit_piece(tab, name)
+  tab.type("Pinned at", place)
+  tab.click("Save")
+}
+
+test "pinning data away from code that fetches it lifts that code, unless it's pinned too" {
+  set_time_limit(120s)
+  tab = open_game(music_game)
+  pin_at(tab, "waltz", "3:$0400")
+  expect on_shelf(tab) == ["mixer"] and figures(tab)[0] == "130"
+
+  tab.click("Undo")
+  select(tab, "mixer")
+  tab.click("Pin here")
+  before = visit.saved_game(tab)
+  pin_at(tab, "waltz", "3:$0400")
+  expect problem(tab)
+    == "mixer (pinned at 2:$0400) would switch itself out to fetch waltz (pinned at 3:$0400)."
+  expect visit.saved_game(tab) == before
+}
+
+test "pinning code away from what it fetches lifts that data, and Fit in brings it along" {
+  set_time_limit(120s)
+  tab = open_game(music_game)
+  pin_at(tab, "mixer", "3:$0400")
+  expect on_shelf(tab) == ["waltz"] and figures(tab)[0] == "20"
+  pack_with(tab, "Fit in")
+  tab.press("escape")
+  expect tab.texts(css("#moves li")) == ["waltz 2:$0500 → 3:$04C8"] and figures(tab)[0] == "140"
 }

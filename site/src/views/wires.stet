@@ -29,7 +29,7 @@ live wires: List<Wire> = if selection.piece_id is some(id) {
 }
 
 fn wire_for(id: Id, link: Link) -> Wire {
-  (from, to) = if link.relation is :reads | :calls { (id, link.other) } else { (link.other, id) }
+  (from, to) = if link.relation is :reads | :calls | :fetches { (id, link.other) } else { (link.other, id) }
   rate = link.rate else return Wire { from, to, kind: :reading }
   is_far = project.far_links.any(far => far.from == from and far.to == to)
   Wire { from, to, kind: if is_far { :far } else { :near }, rate }

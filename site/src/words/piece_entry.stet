@@ -1,9 +1,10 @@
 // A piece as it stands in its form, where any field may be half typed.
-import ../rules/piece { Call, Id, Kind, Piece, Spot }
+import ../rules/piece { Call, Fetch, Id, Kind, Piece, Spot }
 import ./entries { Mistake }
 import ./numbers { place_text }
 
-pub data CallEntry { key callee: Id, rate: Text = "60" }
+// A call or a fetch.
+pub data LinkEntry { key target: Id, rate: Text = "60" }
 
 pub data PieceEntry {
   name: Text = "",
@@ -12,7 +13,8 @@ pub data PieceEntry {
   alignment: Text = "1",
   pin: Text = "",
   reads: List<Id> = [],
-  calls: List<CallEntry> = [],
+  calls: List<LinkEntry> = [],
+  fetches: List<LinkEntry> = [],
 }
 
 pub fn PieceEntry.of(piece: Piece) -> PieceEntry {
@@ -23,14 +25,14 @@ pub fn PieceEntry.of(piece: Piece) -> PieceEntry {
     alignment: "{piece.alignment}",
     pin: if piece.spot is :pinned(place) { place_text(place) } else { "" },
     reads: piece.reads,
-    calls: piece.calls.map(call => CallEntry { callee: call.callee, rate: "{call.rate}" }),
+    calls: piece.calls.map(call => LinkEntry { target: call.callee, rate: "{call.rate}" }),
+    fetches: piece.fetches.map(fetch => LinkEntry { target: fetch.target, rate: "{fetch.rate}" }),
   }
 }
 
-// Keeps the rates of the calls that were already there.
-pub fn PieceEntry.set_callees(edit self, callees: [Id]) {
-  @calls = callees.map(callee => @calls.first_where(call => call.callee == callee)
-    else CallEntry { callee })
+// Keeps the rates of the links that were already there.
+pub fn with_targets(links: [LinkEntry], targets: [Id]) -> List<LinkEntry> {
+  targets.map(target => links.first_where(link => link.target == target) else LinkEntry { target })
 }
 
 // `spot` is where the piece is now. The form hides the links of anything but code, so they're
@@ -46,7 +48,8 @@ pub fn PieceEntry.to_piece(self, spot: Spot) -> Piece fails Mistake {
 
   if piece.is_code() {
     piece.reads = @reads
-    piece.calls = @calls.map(call => Call { callee: call.callee, rate: entries.rate(call.rate, :call) })
+    piece.calls = @calls.map(it => Call { callee: it.target, rate: entries.rate(it.rate, :call) })
+    piece.fetches = @fetches.map(it => Fetch { target: it.target, rate: entries.rate(it.rate, :fetch) })
   }
 
   piece
