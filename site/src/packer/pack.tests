@@ -223,6 +223,15 @@ test "through any session, pins stay, and packing only ever helps" (seed: u8, st
   }
 }
 
+// The other end of one of its fetches is in a switchable bank.
+fn is_tied_by_a_fetch(layout: Layout, id: Int) -> Bool {
+  layout.pieces.any((other_id, other) => {
+    place = other.place() else return false
+    not layout.cartridge.is_fixed(place.bank)
+      and (other.has_fetch_of(id) or layout.pieces[id].has_fetch_of(other_id))
+  })
+}
+
 fn expect_sound_packing(before: Layout, after: Layout) {
   for id, piece in before.pieces {
     expect not piece.is_pinned() or after.pieces[id].spot == piece.spot
@@ -235,6 +244,7 @@ fn expect_sound_packing(before: Layout, after: Layout) {
   for id, piece in after.pieces {
     goes_anywhere = piece.reads.is_empty()
       and after.readers_of(id).is_empty()
+      and not is_tied_by_a_fetch(after, id)
       and max(piece.size, piece.alignment) <= hardware.bank_size
     if goes_anywhere and piece.is_waiting() { expect banks_in_use.size == hardware.bank_count }
   }

@@ -137,13 +137,9 @@ fn gathered(draft: Draft, puzzle: Puzzle, at: Int) -> List<Int>? {
   var bundle: List<Int> = [at], next = 0, bytes = puzzle.nodes[at].size
   while next < bundle.size {
     node = puzzle.nodes[bundle[next]]
-    for partner in node.partners + node.fetch_partners {
-      if not draft.is_waiting(partner)
-          or puzzle.nodes[partner].needs_fixed_bank
-          or bundle.has(partner) {
-        continue
-      }
-
+    by_fetches = node.fetch_partners.filter(it => not puzzle.nodes[it].needs_fixed_bank)
+    for partner in node.partners + by_fetches {
+      if not draft.is_waiting(partner) or bundle.has(partner) { continue }
       bundle.push(partner)
       bytes += puzzle.nodes[partner].size
       if bytes > puzzle.cartridge.bank_size { return none }

@@ -28,3 +28,12 @@ test "code waits if its data fits nowhere" (seed: u8) {
   layout = layout_of([code("player", 24, reads: [1]), art("song", 1025), art("logo", 5)])
   expect placed(layout, seed).waiting() == [0, 1]
 }
+
+test "code that fetches still waits if what it reads fits nowhere" (seed: u8) {
+  layout = layout_of([
+    code("player", 24, reads: [1], fetches: [(2, 5)]),
+    art("huge", 5000),
+    art("song", 5),
+  ])
+  expect placed(layout, seed).waiting() == [0, 1]
+}

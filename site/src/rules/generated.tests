@@ -39,7 +39,7 @@ fn any_spot(edit rng: Rng, cartridge: Cartridge, alignment: Int) -> Spot {
 // Names that could be taken for a word of the project's text or of the table, or for each other.
 const awkward_names: List<Text> = [
   "code", "reads", "calls", "cartridge", "at", "pinned", "align", "name", "_", "x", "X", "x_bank",
-  "x_BANK", "a_name_that_is_much_wider_than_its_column",
+  "x_BANK", "fetches", "a_name_that_is_much_wider_than_its_column",
 ]
 
 const data_kinds: List<Kind> = [:graphics, :music, :level, :data]
@@ -55,9 +55,11 @@ fn any_piece(edit rng: Rng, layout: Layout, id: Int) -> Piece {
   }
 
   linked = (layout.pieces.keys().filter(it => it != id) + [id]).filter(_ => rng.chance(0.25))
-  reads = linked.filter(it => it % 2 == 1)
+  data = linked.filter(it => it % 2 == 1)
+  reads = data.filter(_ => rng.chance(0.5))
+  fetches = data.filter(it => not reads.has(it)).map(it => (it, any_amount(edit rng, 99, max_rate)))
   calls = linked.filter(it => it % 2 == 0).map(it => (it, any_amount(edit rng, 99, max_rate)))
-  Piece { ..code(name, size, spot, reads, calls), alignment }
+  Piece { ..code(name, size, spot, reads, calls, fetches), alignment }
 }
 
 pub fn any_edit(edit rng: Rng, layout: Layout) -> Layout {

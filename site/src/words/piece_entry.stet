@@ -49,7 +49,8 @@ pub fn PieceEntry.to_piece(self, spot: Spot) -> Piece fails Mistake {
   if piece.is_code() {
     piece.reads = @reads
     piece.calls = @calls.map(it => Call { callee: it.target, rate: entries.rate(it.rate, :call) })
-    piece.fetches = @fetches.map(it => Fetch { target: it.target, rate: entries.rate(it.rate, :fetch) })
+    piece.fetches =
+      @fetches.map(it => Fetch { target: it.target, rate: entries.rate(it.rate, :fetch) })
   }
 
   piece

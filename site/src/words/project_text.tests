@@ -34,6 +34,7 @@ fn renumbered(layout: Layout) -> List<Piece> {
     ..piece,
     reads: piece.reads.filter_map(id => ids.find(id)),
     calls: piece.calls.filter_map(call => Call { ..call, callee: try ids.find(call.callee) }),
+    fetches: piece.fetches.filter_map(it => Fetch { ..it, target: try ids.find(it.target) }),
   })
 }
 
