@@ -174,7 +174,9 @@ test "pinning code away from what it fetches lifts that data, and Fit in brings 
   set_time_limit(120s)
   tab = open_game(music_game)
   pin_at(tab, "mixer", "3:$0400")
-  expect on_shelf(tab) == ["waltz"] and figures(tab)[0] == "20"
+  expect tab.texts(css("#shelf li"))
+    == ["waltz needs 600 bytes where mixer, which fetches it, can see it."]
+  expect figures(tab)[0] == "20"
   pack_with(tab, "Fit in")
   tab.press("escape")
   expect tab.texts(css("#moves li")) == ["waltz 2:$0500 → 3:$04C8"] and figures(tab)[0] == "140"

@@ -25,8 +25,28 @@ pub fn why_waiting(layout: Layout, id: Id) -> Text {
     return "waits for {missing.name}, which it reads"
   }
 
+  "needs {bytes_text(piece.size)}{where_it_may_go(layout, id)}"
+}
+
+fn where_it_may_go(layout: Layout, id: Id) -> Text {
+  if not layout.pieces[id].fetches.is_empty() {
+    return " in a fixed bank, or where it can see all that it fetches"
+  }
+
+  // Code that's fixed or waiting puts no limit on what it fetches.
+  fetchers = layout.pieces.values().filter(
+    code => code.has_fetch_of(id)
+      and code.place() is some(place)
+      and not layout.cartridge.is_fixed(place.bank)
+  )
   is_read = not layout.readers_of(id).is_empty()
-  "needs {bytes_text(piece.size)}{if is_read { " where its readers can see it" } else { "" }}"
+  if fetchers.is_empty() {
+    return if is_read { " where its readers can see it" } else { "" }
+  }
+
+  names = fetchers.map(code => code.name).join(" and ")
+  verb = if fetchers.size == 1 { "fetches" } else { "fetch" }
+  " where {names}, which {verb} it, {if is_read { "and its readers " } else { "" }}can see it"
 }
 
 // How many more bytes the game has than the cartridge.
