@@ -24,7 +24,8 @@ html, body { background: var(--desk); }
 .kind-data { --kind: #ddd8c8; }
 
 .wire-far { --wire: var(--far); }
-.wire-near { --wire: white; }
+.wire-near, .wire-near_fetch { --wire: white; }
+.wire-far_fetch { --wire: #2fd8ff; }
 .wire-reading { --wire: #ffe14d; }
 
 .swatch { display: inline-block; flex: none; width: 10px; height: 10px; border-radius: 2px; background: var(--kind); box-shadow: inset 0 0 0 1px #0003; }

@@ -1,5 +1,5 @@
 import test_tabs { css, open_tab }
-import ./visit { figures, open_game }
+import ./visit { figures, music_game, open_game }
 
 with test_tabs
 
@@ -30,6 +30,22 @@ test "a block is drawn to scale in its bank, and a far call has a wire" {
   expect tab.count(css(".wire")) == 3
   path = tab.attribute(css(".wire:first-of-type .line"), "d") else ""
   expect path.starts_with("M 186 131.5 ") and path.ends_with(" 214 109.625")
+}
+
+test "a fetch that switches has its own kind of wire, and is marked in the sidebar" {
+  set_time_limit(120s)
+  tab = open_game(music_game)
+  expect figures(tab)[0] == "140" and tab.count(css("#shelf")) == 0
+  expect visit.status(tab).starts_with("Everything fits. Each blue wire is a fetch")
+  expect tab.texts(css("#far-calls li"))
+    == ["player → waltz (fetch) 120", "player → mixer 10", "player → intro (fetch) 10"]
+  expect tab.texts(css(".legend li:has(.wire-far_fetch)")) == ["Fetch that switches"]
+  kinds = ["far", "near", "far_fetch", "near_fetch", "reading"]
+  expect kinds.map(kind => tab.count(css(".wire.wire-{kind}"))) == [1, 0, 2, 0, 0]
+  visit.select(tab, "waltz")
+  expect kinds.map(kind => tab.count(css(".wire.wire-{kind}"))) == [0, 0, 1, 1, 0]
+  visit.select(tab, "player")
+  expect kinds.map(kind => tab.count(css(".wire.wire-{kind}"))) == [1, 0, 2, 1, 0]
 }
 
 test "the page fits a phone" {

@@ -99,6 +99,7 @@
 .legend li { display: flex; align-items: center; gap: 6px; margin: 0; }
 .hint { margin: 4px 0 0; color: #a9cfbc; font-size: 12px; text-align: center; }
 .strand { width: 18px; border-top: 3px solid var(--wire); }
+.strand:is(.wire-far_fetch, .wire-near_fetch) { border-top-style: dashed; }
 .strand.wire-reading { border-top-style: dotted; }
 
 @media (prefers-reduced-motion: reduce) {

@@ -108,7 +108,7 @@ fn hint() -> Text {
 
   how_to = "Select a piece to see what it needs, or drag it to pin it somewhere."
   if project.far_links.size > most_wires {
-    "{how_to} The {most_wires} costliest calls have wires."
+    "{how_to} The {most_wires} costliest calls and fetches have wires."
   } else {
     how_to
   }

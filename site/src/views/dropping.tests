@@ -4,8 +4,8 @@ import ../visit { figures, open_game, whereabouts }
 with test_tabs
 
 // Picks a piece up 10 pixels below its top, and holds it `y` pixels down a bank's memory.
-fn hold_over(name: Str, bank: Int, y: F64) -> BrowserTab {
-  tab = open_game()
+fn hold_over(name: Str, bank: Int, y: F64, game: Str = visit.tiny_game) -> BrowserTab {
+  tab = open_game(game)
   tab.resize(1400, 900)
   tab.point_at(css("[data-piece={name}]"), 20, 10)
   tab.pointer_down()
@@ -29,6 +29,14 @@ test "a drop lifts the pieces that it said it would" {
   expect tab.texts(css(".landing")) == ["2:$0400 lifts 2 pieces"]
   tab.pointer_up()
   expect tab.texts(css("#shelf .piece-link")) == ["physics", "cave"]
+}
+
+test "dropping data out of reach lifts the code that fetches it" {
+  set_time_limit(120s)
+  tab = hold_over("waltz", 3, 12, game: visit.music_game)
+  expect tab.texts(css(".landing")) == ["3:$0400 lifts 1 piece"]
+  tab.pointer_up()
+  expect tab.texts(css("#shelf .piece-link")) == ["mixer"]
 }
 
 test "nothing can be dropped on a pin, and a pin can't be dragged" {

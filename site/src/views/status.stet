@@ -25,6 +25,10 @@ fn message() -> Text {
   }
 
   if project.far_links.is_empty() { return "Everything fits, and no call switches banks." }
+  if project.far_links.any(link => link.kind == :fetch) {
+    return "Everything fits. Each blue wire is a fetch that switches banks, and each red one a call. Pack looks for a layout with fewer switches."
+  }
+
   "Everything fits. Each red wire is a call that switches banks, and Pack looks for a layout with fewer switches."
 }
 

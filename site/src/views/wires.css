@@ -10,6 +10,7 @@
 
 .wire { stroke: var(--wire); opacity: 0.9; animation: appear 0.6s ease-in; }
 .wire path { fill: none; stroke-linecap: round; vector-effect: non-scaling-stroke; }
+:is(.wire-far_fetch, .wire-near_fetch) .line { stroke-dasharray: 12 7; stroke-linecap: butt; }
 .wire-reading .line { stroke-dasharray: 2 5; }
 
 @keyframes appear { from { opacity: 0; } }

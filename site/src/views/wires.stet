@@ -1,8 +1,8 @@
-// The wires over the board. They show every far call, or all the links of the selected piece.
+// The wires over the board. They show every far call and fetch, or all the links of the selected piece.
 import ../project
 import ../rules/links { Link }
 import ../rules/piece { Id }
-import ../rules/switching { switches_per_trip }
+import ../rules/switching { LinkKind, switches_per_trip }
 import ../selection
 import ./geometry { Area, Grid, curve_between }
 
@@ -12,6 +12,8 @@ pub const most_wires = 60
 pub table WireKind | label: Str {
   far              | "Call that switches"
   near             | "Free call"
+  far_fetch | "Fetch that switches"
+  near_fetch | "Free fetch"
   reading          | "Read"
 }
 
@@ -23,7 +25,7 @@ live wires: List<Wire> = if selection.piece_id is some(id) {
   project.far_links[..min(project.far_links.size, most_wires)].map(link => Wire {
     from: link.from,
     to: link.to,
-    kind: :far,
+    kind: wire_kind(link.kind, is_far: true),
     rate: link.switches / switches_per_trip,
   })
 }
@@ -32,7 +34,15 @@ fn wire_for(id: Id, link: Link) -> Wire {
   (from, to) = if link.relation is :reads | :calls | :fetches { (id, link.other) } else { (link.other, id) }
   rate = link.rate else return Wire { from, to, kind: :reading }
   is_far = project.far_links.any(far => far.from == from and far.to == to)
-  Wire { from, to, kind: if is_far { :far } else { :near }, rate }
+  kind: LinkKind = if link.relation is :fetches | :fetched_by { :fetch } else { :call }
+  Wire { from, to, kind: wire_kind(kind, is_far), rate }
+}
+
+table wire_kind(kind: LinkKind, is_far: Bool) -> WireKind {
+  :call | true => :far
+  :call | false => :near
+  :fetch | true => :far_fetch
+  :fetch | false => :near_fetch
 }
 
 fn Wire.thickness(self) -> F64 {
