@@ -129,6 +129,7 @@ dialog:has(textarea) { width: min(46rem, 100vw - 20px); --code-max-height: 50vh;
 .pair { display: grid; grid-template-columns: repeat(2, minmax(0, 1fr)); gap: 12px; }
 .picker { display: grid; gap: 6px; }
 .rate { display: grid; grid-template-columns: minmax(0, 1fr) 6rem auto; align-items: center; gap: 8px; margin-top: -8px; font-weight: 400; }
+.rate > * { grid-column: auto; overflow-wrap: anywhere; }
 
 @media (width < 1200px) {
   .bench { grid-template: "overview" "cartridge" "sidebar" "sheets" / minmax(0, 1fr); }

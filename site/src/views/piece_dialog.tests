@@ -181,3 +181,11 @@ test "pinning code away from what it fetches lifts that data, and Fit in brings 
   tab.press("escape")
   expect tab.texts(css("#moves li")) == ["waltz 2:$0500 → 3:$04C8"] and figures(tab)[0] == "140"
 }
+
+test "a rate is on one line with its piece's name, even on a phone" {
+  set_time_limit(120s)
+  tab = open_game(music_game)
+  tab.resize(390, 800)
+  edit_piece(tab, "mixer")
+  expect tab.bounding_box(css(".rate")).height < 50.0
+}
