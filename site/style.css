@@ -58,6 +58,7 @@ html, body { background: var(--desk); }
 
 .sheets [role="tabpanel"] { padding-top: 14px; }
 .sheets tbody :is(td, th) { height: auto; padding-block: 5px; }
+.sheets .segmented { flex: 0 1 auto; flex-wrap: wrap; height: auto; }
 
 .tools { display: flex; flex-wrap: wrap; align-items: center; gap: 6px; }
 .pack { padding-inline: 26px; }

@@ -1,5 +1,5 @@
 import test_tabs { BrowserTab, css, open_tab }
-import ../visit { open_game, pack_with, resize }
+import ../visit { figures, music_game, open_game, pack_with, resize }
 import ../words/placement_table { Format }
 import ../words/project_text
 
@@ -82,4 +82,38 @@ test "each format's download is the table of the project as it now stands" {
     expect file.name == format.file_name
     expect file.body.utf8_lossy() == placement_table.write(resized, format)
   }
+}
+
+test "the switch list is held back while a piece waits, and forgets one that's deleted" {
+  set_time_limit(120s)
+  tab = open_game(music_game)
+  tab.click("Placement table")
+  tab.click("Switches")
+  tab.click("Download")
+  heading = "from,to,kind,bank,switches\n"
+  expect tab.downloads().map(file => (file.name, file.body.utf8_lossy())) == [
+    (
+      "switches.csv",
+      "{heading}player,waltz,fetch,2,120\nplayer,intro,fetch,1,10\nplayer,mixer,call,2,10\n",
+    ),
+  ]
+
+  resize(tab, "intro", "1,025")
+  expect tab.texts(css("#shelf .piece-link")) == ["intro"] and figures(tab)[0] == "130"
+  expect tab.is_visible("There's no table until every piece has a place.")
+  expect not tab.is_visible("Switches")
+
+  tab.click("Delete")
+  expect not project_text.write(visit.saved_game(tab)).contains("intro")
+  tab.click("Copy code")
+  expect tab.copied() == "{heading}player,waltz,fetch,2,120\nplayer,mixer,call,2,10\n"
+}
+
+test "all five forms of the table can be chosen on a small phone" {
+  set_time_limit(120s)
+  tab = open_game(music_game)
+  tab.resize(320, 700)
+  tab.click("Placement table")
+  tab.click("Switches")
+  expect not tab.overflows_horizontally(css("html, .sheets"))
 }

@@ -1,21 +1,23 @@
-// The table of addresses that goes into the game's build.
+// The table of addresses that goes into the game's build, or in its last form, the switch list.
 import ../rules/cartridge { Place }
 import ../rules/layout { Layout }
 import ../rules/piece { Piece }
 import ./numbers { hex, hex_digits }
+import ./switch_list
 
 pub table Format | label: Str | file_name: Str {
   plain          | "Table"    | "placement.txt"
   assembly       | "Assembly" | "placement.inc"
   c_header       | "C header" | "placement.h"
   csv            | "CSV"      | "placement.csv"
+  switches       | "Switches" | "switches.csv"
 }
 
 // There's no table while a piece waits, since a game that's built from it would be missing that
 // piece.
 pub fn write(layout: Layout, format: Format) -> Text? {
   claim (result is none) == any _, piece in layout.pieces { piece.place() is none }
-  claim if result is some(text) { is_text_of(text, rows_of(layout), format) }
+  claim if result is some(text) { is_text_of(text, layout, rows_of(layout), format) }
 
   if not layout.is_complete() { return none }
   rows = rows_of(layout)
@@ -24,6 +26,7 @@ pub fn write(layout: Layout, format: Format) -> Text? {
     :csv => cells_of(rows, "0x").map(cells => "{cells.join(",")}\n").join("")
     :assembly => rows.map(assembly_lines).join("\n")
     :c_header => "#pragma once\n\n{rows.map(c_lines).join("\n")}"
+    :switches => switch_list.write(layout)
   }
 }
 
@@ -110,13 +113,14 @@ fn c_lines(row: Row) -> Text {
     """
 }
 
-// The rows are all that a table has. How `aligned` pads its columns is only tested.
-spec fn is_text_of(text: [u8], rows: [Row], format: Format) -> Bool {
+// The rows are all that a table of addresses has. How `aligned` pads its columns is only tested.
+spec fn is_text_of(text: [u8], layout: Layout, rows: [Row], format: Format) -> Bool {
   match format {
     :plain => text == aligned(cells_of(rows, "$"))
     :csv => text == cells_of(rows, "0x").map(cells => "{cells.join(",")}\n").join("")
     :assembly => text == rows.map(row => assembly_entry(row)).join("\n")
     :c_header => text == "#pragma once\n\n".bytes + rows.map(row => c_entry(row)).join("\n")
+    :switches => text == switch_list.write(layout)
   }
 }
 

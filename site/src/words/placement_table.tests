@@ -47,6 +47,7 @@ fn read_back(text: Str, format: Format) -> List<Entry> {
     :csv => read_columns(lines, "0x")
     :assembly => read_symbols(lines, 0, ["_bank", "_addr", "_size"], "$")
     :c_header => read_symbols(lines[1..], 1, ["_BANK", "_ADDR", "_SIZE"], "0x")
+    :switches => panic("the switch list has no addresses")
   }
 }
 
@@ -81,7 +82,9 @@ fn read_symbols(lines: [List<Text>], at: Int, suffixes: [Str], hex_prefix: Str) 
   })
 }
 
-test "in every format, a build reads each piece once, where the layout has it" (seed: u32) {
+test "in every table of addresses, a build reads each piece once, where the layout has it" (
+  seed: u32,
+) {
   layout = any_finished_game(seed)
   entries = layout.pieces.map((_, piece) => Entry {
     name: piece.name,
@@ -90,7 +93,7 @@ test "in every format, a build reads each piece once, where the layout has it" (
     size: piece.size,
   })
 
-  for format in Format.all {
+  for format in Format.all.filter(it => it != :switches) {
     text = write(layout, format) else panic("nothing waits")
     expect read_back(text, format) == entries.sorted_by(it => (it.bank else 0, it.address else 0))
   }
