@@ -103,7 +103,8 @@ pub fn Puzzle.of(layout: Layout) -> Puzzle {
 
 fn needs_fixed_bank(layout: Layout, piece: Piece) -> Bool {
   in_view = (layout.cartridge.fixed_count + 1) * layout.cartridge.bank_size
-  piece.is_code() and piece.size + piece.fetches.sum(fetch => layout.pieces[fetch.target].size) > in_view
+  piece.is_code()
+    and piece.size + piece.fetches.sum(fetch => layout.pieces[fetch.target].size) > in_view
 }
 
 // A waiting piece may have last been in a bank that this cartridge doesn't have. It can't go back

@@ -3,14 +3,14 @@
 // edit that would disturb one is refused.
 import ./cartridge { Cartridge, Place }
 import ./layout {
-  Fault, Layout, fetches_safely, has_sound_links, is_seated, keeps_rules, sees_its_data,
-  stands_apart, switches_itself_out,
+  Fault, Layout, fetches_safely, has_sound_fetches, has_sound_links, is_seated, keeps_rules,
+  sees_its_data, stands_apart, switches_itself_out,
 }
 import ./piece { Id, Piece, Pieces }
 import ./promises {
-  adds_nothing, is_acceptable, is_hidden_from, is_in_the_way, is_left_alone, is_rearrangement,
-  is_unlinked, loose_pieces_are_in_reach, loose_pieces_are_in_sight, loose_pieces_fit,
-  stays_or_waits,
+  adds_nothing, is_acceptable, is_hidden_from, is_in_the_way, is_left_alone, is_lost_to_a_pin,
+  is_rearrangement, is_stranded, is_unlinked, loose_pieces_are_in_reach, loose_pieces_are_in_sight,
+  loose_pieces_fit, stays_or_waits,
 }
 
 pub fn unused_id(layout: Layout) -> Id {
@@ -115,14 +115,25 @@ pub fn without_piece(layout: Layout, id: Id) -> Layout fails Fault {
     every call in now.calls { call.callee != id and layout.pieces[kept].calls.has(call) }
   }
 
+  prove every kept, now in pieces {
+    every fetch in now.fetches {
+      fetch.target != id and layout.pieces[kept].fetches.has(fetch)
+    }
+  }
+
   prove every kept, was in layout.pieces {
     kept == id
       or (pieces.has(kept) and pieces[kept].kind == was.kind and pieces[kept].spot == was.spot)
   }
 
   prove every kept, now in pieces { stands_apart(pieces, kept, now) }
+  prove every kept, now in pieces { has_sound_fetches(pieces, now) } by {
+    promises.unlinking_leaves_sound_fetches(layout.pieces, pieces, kept, id)
+  }
+
   prove every _, now in pieces { has_sound_links(pieces, now) }
   prove every _, now in pieces { sees_its_data(layout.cartridge, pieces, now) }
+  prove every _, now in pieces { fetches_safely(layout.cartridge, pieces, now) }
   Layout.of(layout.cartridge, pieces)
 }
 
@@ -222,14 +233,8 @@ fn settle(cartridge: Cartridge, pieces: Pieces) -> Layout fails Fault {
 
   claim if succeeds { adds_nothing(pieces, result.pieces) }
 
-  hidden = hidden_from_pins(cartridge, pieces)
-  out_of_reach = out_of_reach_of_pins(cartridge, pieces)
-  rest = lift_where(pieces, (id, _) => hidden.has(id) or out_of_reach.has(id))
-  settled = lift_where(
-    rest,
-    (_, code) => not unseen_data(cartridge, rest, code).is_empty()
-      or not unreachable_data(cartridge, rest, code).is_empty(),
-  )
+  rest = lift_data_for_pins(cartridge, pieces)
+  settled = lift_stranded_code(cartridge, rest)
 
   // The pins that hid some data are still there to explain why it waits.
   prove every id, code in pieces {
@@ -242,12 +247,43 @@ fn settle(cartridge: Cartridge, pieces: Pieces) -> Layout fails Fault {
   proof promises.lifting_adds_no_cause(cartridge, pieces, settled)
   prove loose_pieces_fit(cartridge, settled)
   prove if is_acceptable(cartridge, settled) { loose_pieces_are_in_sight(cartridge, settled) }
-  prove loose_pieces_are_in_reach(cartridge, settled)
+  proof promises.lifting_brings_fetches_in_reach(cartridge, pieces, rest, settled)
   prove if is_acceptable(cartridge, settled) { keeps_rules(cartridge, settled) } by {
     promises.nothing_else_is_wrong(cartridge, settled)
   }
 
-  Layout.of(cartridge, settled)
+  layout = Layout.of(cartridge, settled)
+  prove every id, piece in pieces { is_left_alone(layout, id, piece) } by {
+    promises.lifting_had_a_cause(pieces, rest, layout, id)
+  }
+
+  layout
+}
+
+fn lift_data_for_pins(cartridge: Cartridge, pieces: Pieces) -> Pieces {
+  claim adds_nothing(pieces, result)
+  claim every id, piece in pieces { stays_or_waits(result, id, piece) }
+  claim every id, piece in pieces {
+    result.get(id) == if is_lost_to_a_pin(cartridge, pieces, id) { piece.lifted() } else { piece }
+  }
+
+  hidden = hidden_from_pins(cartridge, pieces)
+  out_of_reach = out_of_reach_of_pins(cartridge, pieces)
+  lift_where(pieces, (id, _) => hidden.has(id) or out_of_reach.has(id))
+}
+
+fn lift_stranded_code(cartridge: Cartridge, pieces: Pieces) -> Pieces {
+  claim adds_nothing(pieces, result)
+  claim every id, piece in pieces { stays_or_waits(result, id, piece) }
+  claim every id, piece in pieces {
+    result.get(id) == if is_stranded(cartridge, pieces, piece) { piece.lifted() } else { piece }
+  }
+
+  lift_where(
+    pieces,
+    (_, code) => not unseen_data(cartridge, pieces, code).is_empty()
+      or not unreachable_data(cartridge, pieces, code).is_empty(),
+  )
 }
 
 fn hidden_from_pins(cartridge: Cartridge, pieces: Pieces) -> List<Id> {

@@ -7,8 +7,8 @@ pub table Relation | heading: Str {
   read_by          | "Read by"
   calls            | "Calls"
   called_by        | "Called by"
-  fetches | "Fetches"
-  fetched_by | "Fetched by"
+  fetches          | "Fetches"
+  fetched_by       | "Fetched by"
 }
 
 // A read has no rate.

@@ -1,8 +1,8 @@
 // What the claims in edits.stet promise. None of this runs.
 import ./cartridge { Cartridge }
 import ./layout {
-  Layout, fetches_safely, has_sound_links, is_seated, keeps_rules, sees_its_data, stands_apart,
-  switches_itself_out,
+  Layout, fetches_safely, has_sound_fetches, has_sound_links, is_seated, keeps_rules, sees_its_data,
+  stands_apart, switches_itself_out,
 }
 import ./piece { Id, Piece, Pieces }
 
@@ -64,6 +64,28 @@ pub spec fn is_unlinked(was: Piece, now: Piece, gone: Id) -> Bool {
     and now.reads == was.reads.filter(target => target != gone)
     and now.calls == was.calls.filter(call => call.callee != gone)
     and now.fetches == was.fetches.filter(fetch => fetch.target != gone)
+}
+
+pub proof fn unlinking_leaves_sound_fetches(before: Pieces, after: Pieces, kept: Id, gone: Id) {
+  require before.has(kept) and after.has(kept) and is_unlinked(before[kept], after[kept], gone)
+  require every id, was in before { id == gone or (after.has(id) and after[id].kind == was.kind) }
+  require has_sound_fetches(before, before[kept])
+  claim has_sound_fetches(after, after[kept])
+}
+
+// Some pinned code can't read or fetch the piece where it is.
+pub spec fn is_lost_to_a_pin(cartridge: Cartridge, pieces: Pieces, id: Id) -> Bool {
+  any _, code in pieces {
+    code.is_pinned()
+      and ((code.reads.has(id) and is_hidden_from(cartridge, code, pieces.get(id)))
+        or (code.has_fetch_of(id) and switches_itself_out(cartridge, code, pieces.get(id))))
+  }
+}
+
+// The code can't read or fetch something from where it is.
+pub spec fn is_stranded(cartridge: Cartridge, pieces: Pieces, code: Piece) -> Bool {
+  (any id in code.reads { is_hidden_from(cartridge, code, pieces.get(id)) })
+    or not fetches_safely(cartridge, pieces, code)
 }
 
 // The code is placed, and its target is waiting or in some other switchable bank.
@@ -145,6 +167,67 @@ pub spec fn loose_pieces_are_in_reach(cartridge: Cartridge, pieces: Pieces) -> B
         code.is_pinned() and pieces.get(fetch.target)?.spot is some(:pinned(_))
       }
     }
+  }
+}
+
+// The data that pins had lost was lifted from `first` to give `second`, and the code that was then
+// stranded was lifted to give `third`.
+pub spec fn is_settling(
+  cartridge: Cartridge,
+  first: Pieces,
+  second: Pieces,
+  third: Pieces,
+) -> Bool {
+  adds_nothing(first, second)
+    and adds_nothing(second, third)
+    and (every id, piece in first {
+      second.get(id) == if is_lost_to_a_pin(cartridge, first, id) { piece.lifted() } else { piece }
+    })
+    and every id, piece in second {
+      third.get(id) == if is_stranded(cartridge, second, piece) { piece.lifted() } else { piece }
+    }
+}
+
+pub proof fn lifting_brings_fetches_in_reach(
+  cartridge: Cartridge,
+  first: Pieces,
+  second: Pieces,
+  third: Pieces,
+) {
+  require is_settling(cartridge, first, second, third)
+  claim loose_pieces_are_in_reach(cartridge, third)
+
+  prove every id, piece in third {
+    piece.is_waiting() or (second.get(id) == piece and first.get(id) == piece)
+  }
+
+  prove every id, piece in third {
+    if piece.spot is :packed(_) {
+      fetches_safely(cartridge, second, piece) and not is_lost_to_a_pin(cartridge, first, id)
+    }
+  }
+}
+
+pub proof fn lifting_had_a_cause(first: Pieces, second: Pieces, after: Layout, id: Id) {
+  require is_settling(after.cartridge, first, second, after.pieces) and first.has(id)
+  claim is_left_alone(after, id, first[id])
+
+  prove every other_id, code in first {
+    if code.is_pinned() { after.pieces.get(other_id) == code }
+  }
+
+  if is_lost_to_a_pin(after.cartridge, first, id) {
+    prove is_left_alone(after, id, first[id])
+  } else {
+    // Only code is stranded, so what it fetches is still where it was.
+    prove second.get(id) == first[id]
+    prove after.pieces.has(id) and after.pieces[id].fetches == first[id].fetches
+    prove every other_id, data in second { data.is_code() or after.pieces.get(other_id) == data }
+    prove every fetch in first[id].fetches {
+      after.pieces.get(fetch.target) == second.get(fetch.target)
+    }
+
+    prove is_left_alone(after, id, first[id])
   }
 }
 

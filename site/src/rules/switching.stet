@@ -1,7 +1,7 @@
 // What a layout costs as the game runs.
 import ./cartridge { Bank }
 import ./layout { Layout }
-import ./piece { Id, Piece, Rate }
+import ./piece { Call, Fetch, Id, Piece, Rate }
 
 // A far call or fetch switches to its target's bank, and switches back when it's done.
 pub const switches_per_trip = 2
@@ -18,18 +18,19 @@ pub fn far_links(layout: Layout) -> List<FarLink> {
   claim result.sum(link => link.switches) == switches_in_play(layout)
   claim every i in 1..result.size { result[i - 1].switches >= result[i].switches }
 
-  var found = List<FarLink>()
-  for from, piece in layout.pieces {
-    for call in piece.calls {
-      found.push(if_far(layout, from, call.callee, :call, call.rate) else continue)
-    }
-
-    for fetch in piece.fetches {
-      found.push(if_far(layout, from, fetch.target, :fetch, fetch.rate) else continue)
-    }
-  }
-
+  found = layout.pieces.keys().flat_map(from => far_links_from(layout, from))
+  prove found == links_that_switch(layout)
+  proof the_links_add_up(layout, layout.pieces.size)
   found.sorted_by(link => -link.switches)
+}
+
+fn far_links_from(layout: Layout, from: Id) -> List<FarLink> {
+  require layout.pieces.has(from)
+  claim result == entries_from(layout, from)
+
+  piece = layout.pieces[from]
+  piece.calls.filter_map(call => if_far(layout, from, call.callee, :call, call.rate))
+    + piece.fetches.filter_map(fetch => if_far(layout, from, fetch.target, :fetch, fetch.rate))
 }
 
 fn if_far(layout: Layout, from: Id, to: Id, kind: LinkKind, rate: Rate) -> FarLink? {
@@ -46,10 +47,12 @@ pub fn switches(layout: Layout) -> Int {
 
 // Each call or fetch into a switchable bank, from any other bank, switches once in and once back.
 pub spec fn switches_in_play(layout: Layout) -> Int {
-  layout.pieces.values().sum(
-    code => code.calls.sum(call => cost_of(layout, code, call.callee, call.rate))
-      + code.fetches.sum(fetch => cost_of(layout, code, fetch.target, fetch.rate))
-  )
+  layout.pieces.values().sum(code => switches_from(layout, code))
+}
+
+spec fn switches_from(layout: Layout, code: Piece) -> Int {
+  code.calls.sum(call => cost_of(layout, code, call.callee, call.rate))
+    + code.fetches.sum(fetch => cost_of(layout, code, fetch.target, fetch.rate))
 }
 
 spec fn cost_of(layout: Layout, code: Piece, target: Id, rate: Rate) -> Int {
@@ -60,17 +63,58 @@ spec fn cost_of(layout: Layout, code: Piece, target: Id, rate: Rate) -> Int {
 
 // One entry for each call and each fetch that costs anything.
 pub spec fn links_that_switch(layout: Layout) -> List<FarLink> {
-  layout.pieces.keys().flat_map(
-    from => layout.pieces[from].calls.filter_map(
-      call => entry_for(layout, from, call.callee, :call, call.rate)
-    )
-      + layout.pieces[from].fetches.filter_map(
-        fetch => entry_for(layout, from, fetch.target, :fetch, fetch.rate)
-      )
-  )
+  layout.pieces.keys().flat_map(from => entries_from(layout, from))
+}
+
+spec fn entries_from(layout: Layout, from: Id) -> List<FarLink> {
+  call_entries(layout, from, layout.pieces[from].calls)
+    + fetch_entries(layout, from, layout.pieces[from].fetches)
+}
+
+spec fn call_entries(layout: Layout, from: Id, calls: [Call]) -> List<FarLink> {
+  calls.filter_map(call => entry_for(layout, from, call.callee, :call, call.rate))
+}
+
+spec fn fetch_entries(layout: Layout, from: Id, fetches: [Fetch]) -> List<FarLink> {
+  fetches.filter_map(fetch => entry_for(layout, from, fetch.target, :fetch, fetch.rate))
 }
 
 spec fn entry_for(layout: Layout, from: Id, to: Id, kind: LinkKind, rate: Rate) -> FarLink? {
   if cost_of(layout, try layout.pieces.get(from), to, rate) == 0 { return none }
   FarLink { from, to, kind, bank: try layout.pieces.get(to)?.place()?.bank, switches: 2 * rate }
+}
+
+// The entries of the first `count` pieces add up to what those pieces cost.
+proof fn the_links_add_up(layout: Layout, count: Int) {
+  require 0 <= count <= layout.pieces.size
+  claim layout.pieces.keys()[..count]
+      .flat_map(from => entries_from(layout, from))
+      .sum(link => link.switches)
+    == layout.pieces.values()[..count].sum(code => switches_from(layout, code))
+
+  if count == 0 { return }
+  the_links_add_up(layout, count - 1)
+  last = layout.pieces.keys()[count - 1]
+  the_calls_add_up(layout, last, layout.pieces[last].calls)
+  the_fetches_add_up(layout, last, layout.pieces[last].fetches)
+  prove entries_from(layout, last).sum(link => link.switches)
+    == switches_from(layout, layout.pieces.values()[count - 1])
+}
+
+proof fn the_calls_add_up(layout: Layout, from: Id, calls: [Call]) {
+  require layout.pieces.has(from)
+  claim call_entries(layout, from, calls).sum(link => link.switches)
+    == calls.sum(call => cost_of(layout, layout.pieces[from], call.callee, call.rate))
+
+  if calls.size > 0 { the_calls_add_up(layout, from, calls[..calls.size - 1]) }
+}
+
+proof fn the_fetches_add_up(layout: Layout, from: Id, fetches: [Fetch]) {
+  require layout.pieces.has(from)
+  claim fetch_entries(layout, from, fetches).sum(link => link.switches)
+    == fetches.sum(fetch => cost_of(layout, layout.pieces[from], fetch.target, fetch.rate))
+
+  if fetches.size > 0 {
+    the_fetches_add_up(layout, from, fetches[..fetches.size - 1])
+  }
 }

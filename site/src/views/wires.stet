@@ -1,4 +1,5 @@
-// The wires over the board. They show every far call and fetch, or all the links of the selected piece.
+// The wires over the board. They show every far call and fetch, or all the links of the selected
+// piece.
 import ../project
 import ../rules/links { Link }
 import ../rules/piece { Id }
@@ -12,8 +13,8 @@ pub const most_wires = 60
 pub table WireKind | label: Str {
   far              | "Call that switches"
   near             | "Free call"
-  far_fetch | "Fetch that switches"
-  near_fetch | "Free fetch"
+  far_fetch        | "Fetch that switches"
+  near_fetch       | "Free fetch"
   reading          | "Read"
 }
 
@@ -31,7 +32,12 @@ live wires: List<Wire> = if selection.piece_id is some(id) {
 }
 
 fn wire_for(id: Id, link: Link) -> Wire {
-  (from, to) = if link.relation is :reads | :calls | :fetches { (id, link.other) } else { (link.other, id) }
+  (from, to) = if link.relation is :reads | :calls | :fetches {
+    (id, link.other)
+  } else {
+    (link.other, id)
+  }
+
   rate = link.rate else return Wire { from, to, kind: :reading }
   is_far = project.far_links.any(far => far.from == from and far.to == to)
   kind: LinkKind = if link.relation is :fetches | :fetched_by { :fetch } else { :call }
@@ -39,9 +45,9 @@ fn wire_for(id: Id, link: Link) -> Wire {
 }
 
 table wire_kind(kind: LinkKind, is_far: Bool) -> WireKind {
-  :call | true => :far
-  :call | false => :near
-  :fetch | true => :far_fetch
+  :call  | true  => :far
+  :call  | false => :near
+  :fetch | true  => :far_fetch
   :fetch | false => :near_fetch
 }
 
