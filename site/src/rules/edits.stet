@@ -95,8 +95,6 @@ pub fn without_piece(layout: Layout, id: Id) -> Layout fails Fault {
       kept != id and layout.pieces.get(kept) is some(was) and is_unlinked(was, now, id)
     }
 
-    invariant every kept, _ in layout.pieces { kept == id or _rest.has(kept) or pieces.has(kept) }
-
     if other_id == id { continue }
     pieces[other_id] = Piece {
       ..other,

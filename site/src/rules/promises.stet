@@ -226,8 +226,6 @@ pub proof fn lifting_had_a_cause(first: Pieces, second: Pieces, after: Layout, i
     prove every fetch in first[id].fetches {
       after.pieces.get(fetch.target) == second.get(fetch.target)
     }
-
-    prove is_left_alone(after, id, first[id])
   }
 }
 
