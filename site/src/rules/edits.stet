@@ -206,6 +206,17 @@ pub fn rearranged(layout: Layout, places: Map<Id, Place>) -> Layout fails Fault 
 
   var pieces = Pieces()
   for id, piece in layout.pieces {
+    // Only spots change. Without this the proof takes a long search.
+    invariant every done, now in pieces {
+      layout.pieces.get(done) is some(was)
+        and now == Piece { ..was, spot: now.spot }
+        and if was.is_pinned() {
+          now.spot == was.spot
+        } else {
+          not now.is_pinned() and now.place() == places.get(done)
+        }
+    }
+
     pieces[id] = match places.get(id) {
       some(place) if not piece.is_pinned() => Piece { ..piece, spot: :packed(place) }
       else => piece.lifted()
