@@ -105,31 +105,36 @@ You may also notice these:
 - If the page can't read its storage, it shows the example. The next change moves the old text to
   the key "project.unread", which only the browser's tools can reach.
 - Hand-edited storage that lists a read or a call twice is accepted, though a repeated call has to
-  be taken out of the project's text before that can be saved.
+  be taken out of the project's text before that can be saved. Until then it counts as two calls.
+- With no piece selected, only the 60 costliest calls and fetches have wires.
 
 ## What's proved, and what's tested
 
 **Proved:**
 
-- Every layout keeps rules 1 and 3, wherever it came from, and the check refuses no layout that
-  keeps the rules. So no two pieces share a byte of the ROM image, and once nothing waits, running
-  code never finds its data switched out.
+- Every layout keeps rules 1, 3 and 7, wherever it came from, and the check refuses no layout that
+  keeps the rules. So no two pieces share a byte of the ROM image. Once nothing waits, running code
+  never finds what it reads switched out, and a fetch switches out neither the code nor its reads.
 - Each bank's map covers each byte once and has exactly that bank's pieces, and rule 2 holds for it.
 - Rule 6, on every cartridge.
-- An edit moves no other piece. A piece only waits if it has lost its room, or if rule 3 forbids its
-  place. The rules only refuse an edit for a name that's taken, a wrong link, or pins that would
-  break one of them. They never refuse a deletion, which takes only that piece and the links to it.
+- An edit moves no other piece. A piece only waits if it has lost its room, or if rule 3 or 7
+  forbids its place. Those two only lift data for the sake of code that's pinned. The rules only
+  refuse an edit for a name that's taken, a wrong link, or pins that would break one of them. They
+  never refuse a deletion, which takes only that piece and the links to it.
 - Packing changes no pin, and nothing about a piece but its place.
 - Rule 4, for every handler on the page. Only saving the text and starting over replace the project,
   and only their buttons and the keyboard's handler reach Undo and Redo. Otherwise, only a piece's
   form, Unpin and Delete can change a pin, and only that one piece's. Whatever else is saved keeps
   every pin of the layout that it was made from. That those controls do what you asked is only
   tested, and the proof relies on Stet's experimental model of a page.
-- There's a placement table just when nothing waits. It has each piece once, in the order of the ROM
-  image, with the bank, address and size that the layout gives it. That's proved of the assembly,
-  the C header and the CSV, and of the plain table's cells. Setting those out in columns, the
-  headings, and spelling a number in hexadecimal are only tested.
-- The total of switches. The list of moves has each piece that moved, and no other.
+- There's a placement table, in any of its five forms, just when nothing waits. A table of addresses
+  has each piece once, in the order of the ROM image, with the bank, address and size that the
+  layout gives it. That's proved of the assembly, the C header and the CSV, and of the plain table's
+  cells. Setting those out in columns, the headings, and spelling a number in hexadecimal are only
+  tested.
+- Rule 8, for the total, the switch list's text and order, and the list that the sidebar is given.
+  Drawing that list is only tested.
+- The list of moves has each piece that moved, and no other.
 
 **Checked on every call:**
 
@@ -146,15 +151,18 @@ You may also notice these:
 - That the search finds room, and how well it packs. It's a heuristic, so it may miss the best
   packing or a very tight fit. It often misses one that leaves only a few bytes free in each of
   several banks. Trying again may help.
-  - Pack matches an exhaustive search on 100 small games. On small games with pins and alignment, it
-    misses the fewest switches in about 1 in 1,000.
+  - Pack matches an exhaustive search on 100 small games, and on 100 with fetches. On small games
+    with pins and alignment, it misses the fewest switches in about 1 in 1,000.
   - On such games, Fit in moves no others when none has to move. In about 1 in 100 it moves more
     others than it must, and in as many again it misses the best of the ties.
+  - On such games with one fixed bank, Pack misses about 2 in 1,000 with fetches and 4 without,
+    and Fit in misses about 4 in 1,000 with fetches and 18 without.
   - Beside a piece that has no room, the others are packed about as well, in twice the time.
   - Of two games of 384 pieces, one stays under a limit on its switches, and the other is packed as
-    well as the layout that it was planned for.
+    well as the layout that it was planned for. So is a game of 376 pieces with fetches.
 - That generated projects read back the same, with their pins, from their text, from storage and
   from a piece's form, and that a build can read their tables back.
+- That a project saved before there were fetches still opens.
 - Undo, two tabs at once, and all that the page draws, copies and downloads.
 - That each dialog can be used from the keyboard, keeps its typing, and spares another tab's change.
 
