@@ -206,7 +206,7 @@ pub fn rearranged(layout: Layout, places: Map<Id, Place>) -> Layout fails Fault 
 
   var pieces = Pieces()
   for id, piece in layout.pieces {
-    // Only spots change. Without this the proof takes a long search.
+    // Only spots change, and no pin does.
     invariant every done, now in pieces {
       layout.pieces.get(done) is some(was)
         and now == Piece { ..was, spot: now.spot }
@@ -221,6 +221,12 @@ pub fn rearranged(layout: Layout, places: Map<Id, Place>) -> Layout fails Fault 
       some(place) if not piece.is_pinned() => Piece { ..piece, spot: :packed(place) }
       else => piece.lifted()
     }
+  }
+
+  prove every id, was in layout.pieces {
+    pieces.has(id)
+      and pieces[id] == Piece { ..was, spot: pieces[id].spot }
+      and if was.spot is :pinned(_) or pieces[id].spot is :pinned(_) { pieces[id].spot == was.spot }
   }
 
   Layout.of(layout.cartridge, pieces)
