@@ -42,8 +42,8 @@ The keys are P to pack, N for a new piece, Escape, and Ctrl+Z and Ctrl+Shift+Z f
 2. A bank's used and free bytes add up exactly to its size.
 3. Code is placed where it can see the data that it reads, which means in the same bank, or with
    the data in a fixed bank. That goes for code in a fixed bank too, so it can't read a switchable
-   one. While data waits, its code waits too, unless a pin holds that code. There's no placement
-   table until nothing waits.
+   one. While data waits, the code that reads it waits too, unless a pin holds that code. There's no
+   placement table until nothing waits.
 4. Pinned addresses never shift. Only you can change one, by editing that pin or the project's
    text, by replacing the project, or by Undo.
 5. On any project that the page accepts, Pack and Fit in end with a layout and a report, and never
