@@ -22,6 +22,8 @@ each dashed blue one is a fetch that does.
   others as it can.
 - **Placement table** has the addresses to copy, as a table, assembly, a C header or CSV. Its fifth
   form, **Switches**, lists each call and fetch where your code has to switch banks.
+- **Drop empty banks**, in the Project menu, takes the empty switchable banks out of the cartridge.
+  The rest close up in order, and each piece goes with its bank, at the same address.
 - The button at the top changes the banks, and **Project** starts afresh or shows everything as
   text, to edit, open or download:
 
@@ -54,6 +56,8 @@ The keys are P to pack, N for a new piece, Escape, and Ctrl+Z and Ctrl+Shift+Z f
    bank, and code in a switchable bank only from its own or a fixed one.
 8. The total, the sidebar's list and the switch list agree. They have each call and fetch that
    switches exactly once, with the right pieces.
+9. Dropping banks loses no piece and leaves none waiting. Two pieces share a bank afterwards just
+   when they did before, and the switches a second are the same.
 
 You may also notice these:
 
@@ -72,6 +76,11 @@ You may also notice these:
   new bank size, since addresses are the processor's.
 - Any other piece waits if the cartridge doesn't have its bank. It remembers that place, so its move
   is listed from there, and Fit in can return it if the bank comes back first.
+- Dropping empty banks is refused while a piece waits. Fixed banks always stay, and so does one
+  switchable bank.
+- A pin holds its bank's number as well as its address. So by rule 4 an empty bank below a pinned
+  piece isn't dropped, and the page names the highest pin. Unpin it to drop more.
+- A drop closes a bank's list of bytes if that bank has gone or has a new number.
 - A pinned piece has to be unpinned before it can be dragged.
 - Only code reads, calls or fetches. It calls code, and reads or fetches anything else. It can't
   fetch a piece twice, or both read and fetch it.
