@@ -79,7 +79,7 @@ You may also notice these:
 - Dropping empty banks is refused while a piece waits. Fixed banks always stay, and so does one
   switchable bank.
 - A pin holds its bank's number as well as its address. So by rule 4 an empty bank below a pinned
-  piece isn't dropped, and the page names the highest pin. Unpin it to drop more.
+  piece isn't dropped, and the page names the highest pin.
 - A drop closes a bank's list of bytes if that bank has gone or has a new number.
 - A pinned piece has to be unpinned before it can be dragged.
 - Only code reads, calls or fetches. It calls code, and reads or fetches anything else. It can't
