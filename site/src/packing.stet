@@ -1,10 +1,13 @@
-// Runs the packer in the background, and remembers what it last did.
+// Runs the packer in the background, or drops the empty banks, and remembers what was last done.
 import worker
 import widgets/toasts
 import ./packer/pack { pack }
 import ./packer/placing { Goal }
 import ./packer/report { Report }
 import ./project
+import ./rules/bank_map { map_bank }
+import ./selection
+import ./words/dropped_banks { describe_drop }
 
 var tries = 0
 var latest: Report? = none
@@ -28,4 +31,23 @@ pub action repack(goal: Goal) {
   }
 
   @latest = Report { before, after }
+}
+
+pub fn drop_empty_banks() {
+  (before, selected) = (copy project.current, copy selection.bank)
+  project.drop_empty_banks() catch e {
+    toasts.show(e.message, kind: :warning, duration: 10s)
+    return
+  }
+
+  // A report would replace the last one, whose list of moves may still be wanted.
+  if project.current == before {
+    toasts.show(describe_drop(before, before), duration: 10s)
+    return
+  }
+
+  @latest = Report { before, after: project.current }
+
+  // The selected number may now belong to another bank.
+  if selected is some(bank) and project.banks.get(bank) != map_bank(before, bank) { selection.clear() }
 }

@@ -7,12 +7,14 @@ import ./example
 import ./rules/bank_map { map_banks }
 import ./rules/cartridge { Cartridge, Place }
 import ./rules/edits
+import ./rules/empty_banks { without_empty_banks }
 import ./rules/layout { Layout }
 import ./rules/piece { ByteCount, Id, Piece }
 import ./rules/promises { keeps_pins }
 import ./rules/switching
 import ./words/entries { Mistake }
 import ./words/faults { explain }
+import ./words/numbers { counted }
 
 data Stored { layout: Layout }
 Stored is Json
@@ -116,6 +118,16 @@ pub fn set_cartridge(cartridge: Cartridge) fails Mistake {
   now = copy @current
   next = edits.with_cartridge(now, cartridge) catch fault {
     fail Mistake { message: explain(fault) }
+  }
+
+  change_around_pins(now, next)
+}
+
+pub fn drop_empty_banks() fails Mistake {
+  now = copy @current
+  next = without_empty_banks(now) catch still {
+    pieces = counted(still.count, "piece is", "pieces are")
+    fail Mistake { message: "No banks were dropped, since {pieces} waiting and may need the room." }
   }
 
   change_around_pins(now, next)

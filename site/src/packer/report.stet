@@ -1,8 +1,9 @@
-// What a packing changed.
+// What a packing changed, or dropping the empty banks.
 import ../rules/cartridge { Place }
 import ../rules/layout { Layout }
 import ../rules/piece { Id }
 import ../rules/switching { switches }
+import ../words/dropped_banks { describe_drop }
 import ../words/numbers { counted }
 
 pub data Move { key id: Id, from: Place?, to: Place }
@@ -35,6 +36,10 @@ spec fn is_move(report: Report, move: Move) -> Bool {
 
 pub fn Report.summary(self) -> Text {
   moved = "{counted(@moves().size, "piece", "pieces")} moved."
+
+  // A packing never changes the cartridge.
+  if @after.cartridge != @before.cartridge { return "{describe_drop(@before, @after)} {moved}" }
+
   waiting = @after.waiting().size
   if waiting > 0 {
     return "No room was found for {counted(waiting, "piece", "pieces")}. {moved}"

@@ -1,5 +1,5 @@
-// The sidebar's lists of what the last packing moved, and of the calls and fetches that switch
-// banks.
+// The sidebar's lists of what the last packing or drop moved, and of the calls and fetches that
+// switch banks.
 import ../packer/report { Report }
 import ../packing
 import ../project
