@@ -49,5 +49,7 @@ pub fn drop_empty_banks() {
   @latest = Report { before, after: project.current }
 
   // The selected number may now belong to another bank.
-  if selected is some(bank) and project.banks.get(bank) != map_bank(before, bank) { selection.clear() }
+  if selected is some(bank) and project.banks.get(bank) != map_bank(before, bank) {
+    selection.clear()
+  }
 }

@@ -118,3 +118,40 @@ proof fn the_fetches_add_up(layout: Layout, from: Id, fetches: [Fetch]) {
     the_fetches_add_up(layout, from, fetches[..fetches.size - 1])
   }
 }
+
+// The two have the same pieces and links, and any trip costs the same in both.
+pub spec fn has_the_same_trips(before: Layout, after: Layout) -> Bool {
+  after.pieces.keys() == before.pieces.keys() and every id, was in before.pieces {
+    after.pieces.has(id)
+      and after.pieces[id].calls == was.calls
+      and after.pieces[id].fetches == was.fetches
+      and every target: Id {
+        every rate: Rate {
+          cost_of(after, after.pieces[id], target, rate) == cost_of(before, was, target, rate)
+        }
+      }
+  }
+}
+
+pub proof fn the_same_trips_cost_the_same(before: Layout, after: Layout, count: Int) {
+  require has_the_same_trips(before, after) and 0 <= count <= before.pieces.size
+  claim after.pieces.values()[..count].sum(code => switches_from(after, code))
+    == before.pieces.values()[..count].sum(code => switches_from(before, code))
+
+  if count == 0 { return }
+  the_same_trips_cost_the_same(before, after, count - 1)
+  last = before.pieces.keys()[count - 1]
+  (was, now) = (before.pieces[last], after.pieces[last])
+  sum_same(
+    was.calls,
+    call => cost_of(after, now, call.callee, call.rate),
+    call => cost_of(before, was, call.callee, call.rate),
+  )
+  sum_same(
+    was.fetches,
+    fetch => cost_of(after, now, fetch.target, fetch.rate),
+    fetch => cost_of(before, was, fetch.target, fetch.rate),
+  )
+  prove switches_from(after, after.pieces.values()[count - 1])
+    == switches_from(before, before.pieces.values()[count - 1])
+}
