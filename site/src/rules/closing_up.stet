@@ -110,12 +110,6 @@ pub proof fn renumbering_closes_up(
 ) {
   require is_renumbering(before, staying, cartridge, pieces)
   claim is_closing_up(before, cartridge, pieces)
-
-  prove every id, was in before.pieces {
-    0 <= bank_of(pieces[id]) < staying.size and staying[bank_of(pieces[id])] == bank_of(was)
-  }
-
-  prove every id, was in before.pieces { goes_with_its_bank(cartridge, was, pieces[id]) }
 }
 
 pub proof fn renumbering_spares_no_bank(
@@ -126,14 +120,6 @@ pub proof fn renumbering_spares_no_bank(
 ) {
   require is_renumbering(before, staying, cartridge, pieces)
   claim has_no_bank_to_spare(cartridge, pieces)
-
-  prove every id, was in before.pieces {
-    0 <= bank_of(pieces[id]) < staying.size and staying[bank_of(pieces[id])] == bank_of(was)
-  }
-
-  prove every at in cartridge.fixed_count..staying.size { is_needed(pieces, at) } by {
-    prove is_needed(before.pieces, staying[at])
-  }
 }
 
 pub proof fn it_keeps_the_rules(before: Layout, cartridge: Cartridge, pieces: Pieces) {

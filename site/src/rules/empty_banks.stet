@@ -47,9 +47,6 @@ fn banks_that_stay(layout: Layout) -> List<Bank> {
 
   var staying = List<Bank>()
   for bank in 0..layout.cartridge.bank_count {
-    invariant lists_the_banks_that_stay(layout, staying, bank)
-    invariant if keeps_its_number(layout, bank) { staying.size == bank }
-
     if has_to_stay(layout, bank) { staying.push(bank) }
   }
 

@@ -142,11 +142,15 @@ pub proof fn the_same_trips_cost_the_same(before: Layout, after: Layout, count: 
   the_same_trips_cost_the_same(before, after, count - 1)
   last = before.pieces.keys()[count - 1]
   (was, now) = (before.pieces[last], after.pieces[last])
+
+  // Its calls cost the same, term by term.
   sum_same(
     was.calls,
     call => cost_of(after, now, call.callee, call.rate),
     call => cost_of(before, was, call.callee, call.rate),
   )
+
+  // So do its fetches.
   sum_same(
     was.fetches,
     fetch => cost_of(after, now, fetch.target, fetch.rate),
