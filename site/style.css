@@ -66,6 +66,9 @@ html, body { background: var(--desk); }
 .standing { margin-bottom: 10px; }
 .standing p { margin: 0; }
 
+/* These may hold a name of any length. */
+#status, .toast { overflow-wrap: anywhere; }
+
 .unfinished {
   display: grid;
   grid-template-columns: minmax(0, 1fr) auto;

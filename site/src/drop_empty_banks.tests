@@ -196,3 +196,12 @@ test "a packing that was running doesn't bring the banks back" {
   expect is_saved_as(tab, closed_game) and status(tab).starts_with("4 empty banks were dropped.")
   expect has_toast(tab, "The project changed while it was being packed")
 }
+
+test "a pin with a long name doesn't widen the page" {
+  set_time_limit(120s)
+  tab = open_game("cartridge 4 x 1K fixed 1\ndata {"level_2_".repeat(25)} 9 pinned 2:$0400")
+  tab.resize(320, 700)
+  for _ in 0..2 { drop_banks(tab) }
+  expect status(tab).contains("level_2_") and has_toast(tab, "level_2_")
+  expect not tab.overflows_horizontally(css("html, #status, .toast"))
+}
