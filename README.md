@@ -9,6 +9,12 @@ written in Stet, whose pages are experimental.
     stet prove
     stet release        # writes the site to site/dist
 
+## An open question
+
+Should **Drop empty banks** give a pinned piece's bank a new number? Its ticket has each piece go
+with its bank, but rule 4 says that pins never shift. For now rule 4 wins, so the empty banks below
+a pin stay until you unpin it.
+
 ## Using it
 
 The page opens on an example game. Each chip is a bank. Each red wire is a call that switches, and
@@ -143,6 +149,9 @@ You may also notice these:
   tested.
 - Rule 8, for the total, the switch list's text and order, and the list that the sidebar is given.
   Drawing that list is only tested.
+- Rule 9. A drop is refused just when a piece waits. It keeps the banks' order and size, the fixed
+  banks, and all about a piece but its bank's number, and it moves nothing in or below a pin's bank.
+  An empty switchable bank is left only if it's the only switchable one, or is below a pin.
 - The list of moves has each piece that moved, and no other.
 
 **Checked on every call:**
@@ -151,8 +160,8 @@ You may also notice these:
   to take no placed piece off, and to change nothing unless it places a waiting piece or saves
   switches. The pins are checked again when it comes back from the worker. A failure would stop that
   packing with an error, and change nothing.
-- An edit or a packing is only saved over the layout that it was made from, short of the race
-  between tabs that's given under Limits.
+- An edit, a packing or a drop is only saved over the layout that it was made from, short of the
+  race between tabs that's given under Limits.
 
 **Only tested:**
 
@@ -171,6 +180,7 @@ You may also notice these:
     well as the layout that it was planned for. So is a game of 376 pieces with fetches.
 - That generated projects read back the same, with their pins, from their text, from storage and
   from a piece's form, and that a build can read their tables back.
+- What the page says of a drop, including how many banks went and why any stayed.
 - That a project saved before there were fetches still opens.
 - Undo, two tabs at once, and all that the page draws, copies and downloads.
 - That each dialog can be used from the keyboard, keeps its typing, and spares another tab's change.
