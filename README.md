@@ -127,32 +127,36 @@ You may also notice these:
 
 **Proved:**
 
-- Every layout keeps rules 1, 3 and 7, wherever it came from, and the check refuses no layout that
-  keeps the rules. So no two pieces share a byte of the ROM image. Once nothing waits, running code
-  never finds what it reads switched out, and a fetch switches out neither the code nor its reads.
-- Each bank's map covers each byte once and has exactly that bank's pieces, and rule 2 holds for it.
-- Rule 6, on every cartridge.
-- An edit moves no other piece. A piece only waits if it has lost its room, or if rule 3 or 7
-  forbids its place. Those two only lift data for the sake of code that's pinned. The rules only
-  refuse an edit for a name that's taken, a wrong link, or pins that would break one of them. They
-  never refuse a deletion, which takes only that piece and the links to it.
+The proofs are about the layout, and the changes that are made to it. Reading what you type, handing
+it to the right change, and drawing, copying or saving the result are only tested. Nothing proves
+that Pack or Fit in finds room, or saves any switches.
+
+- Every layout keeps rules 1, 3 and 7, wherever it came from. So no two pieces share a byte of the
+  ROM image. Once nothing waits, running code never finds what it reads switched out, and a fetch
+  switches out neither the code nor what it reads.
+- Each bank's list of bytes covers each byte once and has exactly that bank's pieces. Its used and
+  free bytes add up to the bank's size (rule 2).
+- There's one switchable window, above any fixed banks (rule 6).
+- An edit moves no other piece. It only makes a piece wait if that piece overlaps another, no longer
+  fits its bank or alignment, or would break rule 3 or 7. Where two pieces overlap in the project's
+  text, both may wait. Rules 3 and 7 only make data wait if the code that uses it is pinned.
+- The rules only refuse an edit for a name that's taken, a link that isn't allowed, or pins that
+  would break a rule. They never refuse a deletion, which takes only that piece and the links to it.
 - Packing changes no pin, and nothing about a piece but its place.
-- Rule 4, for every handler on the page. Only saving the text and starting over replace the project,
-  and only their buttons and the keyboard's handler reach Undo and Redo. Otherwise, only a piece's
-  form, Unpin and Delete can change a pin, and only that one piece's. Whatever else is saved keeps
-  every pin of the layout that it was made from. That those controls do what you asked is only
-  tested, and the proof relies on Stet's experimental model of a page.
+- Pins never shift (rule 4). A piece's form, Unpin and Delete can change just one piece's pin.
+  Saving the text, starting over, Undo and Redo can change any pin. Nothing else on the page moves
+  or removes one. This proof relies on Stet's experimental model of a page.
 - There's a placement table, in any of its five forms, just when nothing waits. A table of addresses
-  has each piece once, in the order of the ROM image, with the bank, address and size that the
-  layout gives it. That's proved of the assembly, the C header and the CSV, and of the plain table's
-  cells. Setting those out in columns, the headings, and spelling a number in hexadecimal are only
-  tested.
-- Rule 8, for the total, the switch list's text and order, and the list that the sidebar is given.
-  Drawing that list is only tested.
-- Rule 9. A drop is refused just when a piece waits. It keeps the banks' order and size, the fixed
-  banks, and all about a piece but its bank's number, and it moves nothing in or below a pin's bank.
-  An empty switchable bank is left only if it's the only switchable one, or is below a pin.
-- The list of moves has each piece that moved, and no other.
+  has each piece once, in the order of the ROM image, with its bank, address and size. Writing an
+  address in hexadecimal, the headings, and lining up the plain table's columns are only tested.
+- The total, the sidebar's list and the switch list have each call and fetch that switches exactly
+  once (rule 8), and the switch list is in the order that's given above.
+- Drop empty banks keeps rule 9, and its rule only refuses while a piece waits. It keeps the banks'
+  order and size, the fixed banks, and all about a piece but its bank's number. Nothing moves in or
+  below a pin's bank. An empty switchable bank only stays if it's the only switchable one, or is
+  below a pin.
+- The list of moves has each piece that moved, and no other. A waiting piece that goes back to its
+  last place doesn't count as moved.
 
 **Checked on every call:**
 
@@ -169,6 +173,9 @@ You may also notice these:
 - That the search finds room, and how well it packs. It's a heuristic, so it may miss the best
   packing or a very tight fit. It often misses one that leaves only a few bytes free in each of
   several banks. Trying again may help.
+  - **A known bug:** it can also miss an easy fit. If dozens of small pieces have to move to make
+    room for a large one, it may find no room on a half-empty cartridge, even after many tries.
+    REVIEWS.md has the cases.
   - Pack matches an exhaustive search on 100 small games, and on 100 with fetches. On small games
     with pins and alignment, it misses the fewest switches in about 1 in 1,000.
   - On such games, Fit in moves no others when none has to move. In about 1 in 100 it moves more
