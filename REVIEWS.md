@@ -75,3 +75,90 @@ README.md allows each of these, but each could hurt a user.
   lines. An impossible game of 1,001 pieces gave up in 16 s.
 
 A killed browser, two tabs saving at the same instant, and touch weren't tried.
+
+## 2027-01-08, at 154d74f
+
+A second review of the same code, which looked where the first didn't. It found two more bugs, and
+the one above is still open. Everything below was seen in the release build, in headless Chromium.
+
+### Bug: Save silently drops a name that's typed into Reads, Calls or Fetches
+
+**Input.** Save this as the project's text:
+
+    cartridge 4 x 1K fixed 1
+    code loader 100 at 1:$0400
+    level cave 500 at 2:$0400
+    code other 50 at 3:$0400
+
+Select loader and press Edit. Type `cave` into Reads, and press Tab. The field still shows `cave`,
+and looks just like the filled-in Name and Size above it. Press Save.
+
+**The right answer** is to save the read, or else to keep the form open and say that cave hasn't
+been chosen. README.md says "Only Cancel drops what's typed into a dialog without asking." And a
+lost read undoes SPEC.md's promise that code can see its data. If Enter is pressed in place of Tab,
+the read is saved, loader waits, and Fit in moves it to bank 2.
+
+**What it did.** The form closed with no warning, and loader had no reads. The page said "Everything
+fits, and no call switches banks." Pack moved nothing, and the placement table had loader in bank 1
+and cave in bank 2, where loader can't see it.
+
+The typing is lost in the same way:
+
+- in Calls (`other`) and Fetches (`cave`), and in a new piece's Reads;
+- if Save is clicked straight after typing, with no Tab;
+- if Enter is pressed after a name that matches nothing, such as `caev`, which saves and closes the
+  form;
+- if Escape is pressed after the Tab, which closes the form as though it were untouched.
+
+### Bug: a piece that's dropped after scrolling is pinned in a bank that's no longer under the pointer
+
+**Input.** In a window of 1400 by 900, save this as the project's text:
+
+    cartridge 32 x 8K fixed 1
+    level cave 4000 at 1:$2000
+    music song 1000 at 2:$2000
+    code player 500 at 2:$2400
+      reads song
+
+Drag cave straight across to bank 2. Keep the button down, and scroll 1,120 pixels with the wheel,
+so that the pointer is over the empty bank 18. Let go without moving the mouse. Scrolling is how a
+drag reaches that bank, since holding a piece at the window's edge doesn't scroll the page.
+
+**The right answer** is cave pinned at 18:$2000, where it was dropped, with nothing else disturbed.
+That's what happens if the mouse moves one pixel before it's let go.
+
+**What it did.** In three tries of three, it pinned cave at 2:$2000, and took song and player off
+the cartridge. The drop's outline had scrolled out of the window, and so had the notice that two
+pieces wait. Only the sidebar's "Pinned in bank 2" showed the mistake. Undo takes it back.
+
+### For the owner to decide
+
+- **A whole name and Enter can choose another piece.** With `cave_map` listed before `cave`, typing
+  `cave` into Reads and pressing Enter adds cave_map. Should an exact match come first?
+- **Undo keeps only 200 steps,** which README.md doesn't say. "Replace this project?" promises Undo
+  "until you leave the page", but after 205 edits it couldn't reach the replaced project.
+- **Both of README.md's ways to lose a save do happen, with no warning.** When two tabs each pinned
+  a piece at the same instant, one pin was lost in ten tries of ten. A browser that was killed a
+  second after a resize came back with the old size.
+- **Fit in can move placed pieces when none has to move.** It moved one to three in 7 of 164
+  generated games. All seven were about 85% full, with 96 or 192 pieces.
+- **On a touch screen, resting a finger on a piece pins it,** even if the finger never moves.
+- **A second `align` on a line silently wins.** `data x 5 align 256 align 1` is saved unaligned,
+  though a second place would be refused.
+
+### What else was tried, with no bug found
+
+- 281 games of up to 192 pieces, each made from a known layout that was 60% to 85% full, with shared
+  data, fetches and alignment. With only the pins' addresses given, the first Pack placed everything
+  in every one. Fit in did too, in the 164 where only some addresses were taken away.
+- Up to 150 routines that share tables, chains of shared data, and a font with 40 readers that grows.
+- Tapping, swiping and dragging by touch, at a phone's width. Dragging by each part of a block, on a
+  page that was already scrolled, and pressing P or N during a drag.
+- Removing a call in the form and then changing the other rates. Opening a file again after it
+  changed. Huge and oddly written numbers, and pieces named `reads` and `__proto__`.
+- Sorting, searching and filtering the Pieces list. Copying the four tables of addresses for 1,500
+  pieces, by the button and by selection. gcc accepts the C header.
+- Coming Back to the page after another tab's pin, packing while offline, several edits with storage
+  blocked or full, and dark mode.
+
+No other browser was tried, and the mouse, the wheel and touch were Chromium's emulated ones.
