@@ -9,12 +9,6 @@ written in Stet, whose pages are experimental.
     stet prove
     stet release        # writes the site to site/dist
 
-## An open question
-
-Should **Drop empty banks** give a pinned piece's bank a new number? Its ticket has each piece go
-with its bank, but rule 4 says that pins never shift. For now rule 4 wins, so the empty banks below
-a pin stay until you unpin it.
-
 ## Using it
 
 The page opens on an example game. Each chip is a bank. Each red wire is a call that switches, and
