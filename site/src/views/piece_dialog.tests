@@ -1,5 +1,6 @@
 import test_tabs { BrowserTab, css, open_tab, role }
 import ../visit { figures, music_game, open_game, pack_with, problem, select, whereabouts }
+import ../words/project_text
 
 with test_tabs
 
@@ -188,4 +189,71 @@ test "a rate is on one line with its piece's name, even on a phone" {
   tab.resize(390, 800)
   edit_piece(tab, "mixer")
   expect tab.bounding_box(css(".rate")).height < 50.0
+}
+
+const cave_game = """
+  cartridge 4 x 1K fixed 1
+  code loader 100 at 1:$0400
+  graphics cave_map 100 at 3:$0500
+  level cave 500 at 2:$0400
+  code other 50 at 3:$0400
+
+  """
+
+fn editing_loader(game: Str = cave_game) -> BrowserTab {
+  tab = open_game(game)
+  edit_piece(tab, "loader")
+  tab
+}
+
+test "a name that's left in Reads stops Save until it's chosen" {
+  set_time_limit(120s)
+  tab = editing_loader()
+  tab.type(role(:field, "Reads"), "cave")
+  tab.press("tab")
+  tab.click("Save")
+  expect problem(tab) == "Reads still has “cave” typed in. Choose a piece, or clear it."
+  expect visit.saved_game(tab) == project_text.read(cave_game)
+
+  pick(tab, "Reads", "cave")
+  tab.click("Save")
+  expect visit.saved_game(tab).pieces[0].reads == [2] and on_shelf(tab) == ["loader"]
+  pack_with(tab, "Fit in")
+  tab.press("escape")
+  expect tab.texts(css("#moves li")) == ["loader 1:$0400 → 2:$05F4"]
+}
+
+test "text in any link's field stops Save and Enter, until it's cleared or only spaces" {
+  set_time_limit(120s)
+  (is_new, field, typed, way) = each(
+    (false, "Calls", "other", "Save"),
+    (false, "Fetches", "cave", "Save"),
+    (true, "Reads", "cave", "Save"),
+    (false, "Reads", "caev", "enter"),
+  )
+  tab = open_game(cave_game)
+  if is_new { tab.click("Add piece") } else { edit_piece(tab, "loader") }
+  tab.type("Name", "owl")
+  tab.type("Size in bytes", "9")
+  tab.type(role(:field, field), typed)
+  if way == "enter" { tab.press("enter") } else { tab.click("Save") }
+  expect problem(tab) == "{field} still has “{typed}” typed in. Choose a piece, or clear it."
+  expect tab.value("Name") == "owl" and tab.value(role(:field, field)) == typed
+  expect visit.saved_game(tab) == project_text.read(cave_game)
+
+  tab.type(role(:field, field), each("", "  "))
+  tab.press_in("Save", "enter")
+  expect tab.count(css("dialog")) == 0 and tab.is_enabled("Undo")
+}
+
+test "Escape keeps a name that's left in Reads, and Cancel drops it" {
+  set_time_limit(120s)
+  tab = editing_loader()
+  tab.type(role(:field, "Reads"), "cave")
+  if each(true, false) { tab.press("tab") }
+  for _ in 0..3 { tab.press("escape") }
+  expect tab.is_visible("Save what you've typed, or press Cancel to discard it.")
+  expect tab.value(role(:field, "Reads")) == "cave"
+  tab.click("Cancel")
+  expect tab.count(css("dialog")) == 0 and tab.is_disabled("Undo")
 }
