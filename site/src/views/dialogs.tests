@@ -1,5 +1,5 @@
 // What has to be true of every form.
-import test_tabs { BrowserTab, css }
+import test_tabs { BrowserTab, css, role }
 import ../visit { open_game, select }
 import ../words/project_text
 
@@ -63,6 +63,36 @@ test "Escape doesn't drop what's typed into a form, and Cancel does" {
   expect tab.is_visible("Save what you've typed, or press Cancel to discard it.")
   tab.click("Cancel")
   expect tab.count(css("dialog")) == 0 and tab.is_disabled("Undo")
+}
+
+// The fields are found by Tab, so one that's added later is tried too.
+test "what's typed into any field of any form outlasts Escape, and is saved or refused" {
+  set_time_limit(240s)
+  form = samples[each(0..samples.size)].subject
+  tab = open_game()
+  for stop in 0..30 {
+    open_form(tab, form)
+    for _ in 0..stop { tab.press("tab") }
+    if tab.count(css("textarea:focus")) > 0 or tab.is_focused("Cancel") { return }
+    if tab.count(css("input:focus")) > 0 {
+      field = role(:field, tab.name_of(css("input:focus")))
+      tab.type(field, "zz9")
+      tab.press_in("Save", "escape")
+      expect tab.count(css("dialog[open]")) == 1 and tab.value(field) == "zz9"
+      tab.click("Save")
+      if tab.count(css("dialog")) == 0 {
+        expect project_text.write(visit.saved_game(tab)).contains("zz9")
+        tab.click("Undo")
+        continue
+      }
+
+      expect tab.value(field) == "zz9" and visit.problem(tab) != ""
+    }
+
+    tab.click("Cancel")
+  }
+
+  panic("Tab never got to Cancel")
 }
 
 test "Escape closes a form that's untouched" {

@@ -1,3 +1,4 @@
+import random
 import test_tabs { BrowserTab, css, open_tab, role }
 import ../visit { figures, music_game, open_game, pack_with, problem, select, whereabouts }
 import ../words/project_text
@@ -256,4 +257,52 @@ test "Escape keeps a name that's left in Reads, and Cancel drops it" {
   expect tab.value(role(:field, "Reads")) == "cave"
   tab.click("Cancel")
   expect tab.count(css("dialog")) == 0 and tab.is_disabled("Undo")
+}
+
+const link_fields: List<Text> = ["Reads", "Calls", "Fetches"]
+
+// The names that a field shows as chosen.
+fn chips(tab: BrowserTab, field: Str) -> List<Text> {
+  shown = tab.texts(css(".picker:has(#{field})"))[0].split_text(" ×").list()
+  shown[..shown.size - 1].map(part => "{part.cut_last(' ').1 else part}")
+}
+
+test "after any use of the link fields, Save keeps every link that shows, or is refused" {
+  set_time_limit(240s)
+  var rng = random.new(each(0..24))
+  tab = editing_loader()
+  for _ in 0..=rng.below(5) {
+    field = role(:field, link_fields[rng.below(3)])
+    tab.type(field, ["cave_map", " oth ", "other", "cav", "zz", " ", ""][rng.below(7)])
+    match rng.below(5) {
+      0 => tab.press("tab")
+      1 => for kind in ["music", "code"] { tab.type("Kind", kind) }
+      2 => tab.press("backspace")
+      else => if tab.count(css(".picker [role=option]")) > 0 { tab.press("enter") }
+    }
+  }
+
+  (typed, shown) = (
+    link_fields.map(field => tab.value(role(:field, field))),
+    link_fields.map(field => chips(tab, field)),
+  )
+  tab.press_in("Save", "enter")
+  for i, field in link_fields {
+    expect problem(tab).contains("{field} still has “{typed[i].trim()}”") == not typed[i].is_blank()
+  }
+
+  if typed.any(text => not text.is_blank()) or shown[0].any(name => shown[2].has(name)) {
+    expect link_fields.map(field => tab.value(role(:field, field))) == typed
+    expect link_fields.map(field => chips(tab, field)) == shown and tab.is_disabled("Undo")
+    return
+  }
+
+  pieces = visit.saved_game(tab).pieces
+  saved = [
+    pieces[0].reads,
+    pieces[0].calls.map(it => it.callee),
+    pieces[0].fetches.map(it => it.target),
+  ]
+  expect saved.map(ids => ids.map(id => "{pieces[id].name}")) == shown
+  expect tab.count(css("dialog")) == 0
 }
