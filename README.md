@@ -103,6 +103,8 @@ You may also notice these:
   edit. An open form is refused if another tab has changed its piece or its cartridge.
 - Only Cancel drops what's typed into a dialog without asking. Escape closes one that's untouched,
   except from the project's text, where Escape and then Tab moves the focus on.
+- A piece's form isn't saved while Reads, Calls or Fetches shows text that hasn't been chosen, and
+  says which field and what text. Escape treats that text as typing. Spaces alone don't count.
 - The Pieces list keeps each name on one line. It may scroll sideways, but the page doesn't.
 - Undo's history ends at a reload, or a change in another tab.
 

@@ -67,7 +67,7 @@ html, body { background: var(--desk); }
 .standing p { margin: 0; }
 
 /* These may hold a name of any length. */
-#status, .toast { overflow-wrap: anywhere; }
+#status, .toast, .problem { overflow-wrap: anywhere; }
 
 .unfinished {
   display: grid;

@@ -29,7 +29,9 @@ pub view PieceDialog(id: Id?) {
     on.save={save() catch e { @problem = e.message }}
   >
     <Basics entry={edit @entry}/>
-    if @entry.kind == :code { <LinkFields id={id} entry={edit @entry}/> }
+
+    // These keep their own text, which they'd lose if they weren't drawn.
+    <div class="stack" hidden={@entry.kind != :code}><LinkFields id={id} entry={edit @entry}/></div>
   </FormDialog>
 }
 
@@ -87,17 +89,37 @@ view LinkFields(id: Id?, edit entry: PieceEntry) {
     label="Reads"
     offered={@data}
     chosen={@entry.reads}
+    search={edit @entry.unchosen.reads}
     on.change={@entry.reads = value}
   />
-  <RatedLinks label="Calls" preposition="to" offered={@code} links={edit @entry.calls}/>
-  <RatedLinks label="Fetches" preposition="of" offered={@data} links={edit @entry.fetches}/>
+  <RatedLinks
+    label="Calls"
+    preposition="to"
+    offered={@code}
+    links={edit @entry.calls}
+    search={edit @entry.unchosen.calls}
+  />
+  <RatedLinks
+    label="Fetches"
+    preposition="of"
+    offered={@data}
+    links={edit @entry.fetches}
+    search={edit @entry.unchosen.fetches}
+  />
 }
 
-view RatedLinks(label: Literal, preposition: Str, offered: List<Id>, edit links: List<LinkEntry>) {
+view RatedLinks(
+  label: Literal,
+  preposition: Str,
+  offered: List<Id>,
+  edit links: List<LinkEntry>,
+  edit search: Text,
+) {
   <PiecePicker
     label={label}
     offered={offered}
     chosen={@links.map(link => link.target)}
+    search={edit @search}
     on.change={@links = with_targets(@links, value)}
   />
   for index, link in @links {
@@ -113,10 +135,14 @@ view RatedLinks(label: Literal, preposition: Str, offered: List<Id>, edit links:
   }
 }
 
-view PiecePicker(label: Literal, offered: List<Id>, chosen: List<Id>, on.change: List<Id>) {
-  var search = ""
-  live matches =
-    offered.filter(id => name_of(id).lower_ascii().contains(@search.trim().lower_ascii()))
+view PiecePicker(
+  label: Literal,
+  offered: List<Id>,
+  chosen: List<Id>,
+  edit search: Text,
+  on.change: List<Id>,
+) {
+  live matches = offered.filter(id => name_of(id).lower_ascii().contains(@search.lower_ascii()))
 
   <div class="picker">
     <label for={label}>{label}</label>
@@ -125,7 +151,7 @@ view PiecePicker(label: Literal, offered: List<Id>, chosen: List<Id>, on.change:
       placeholder="Find a piece…"
       chosen={chosen.map(option_for)}
       options={@matches.map(option_for)}
-      on.search={@search = value}
+      on.search={@search = value.trim()}
       on.change={on.change(value.filter_map(option => option.value.to_int()))}
     />
   </div>

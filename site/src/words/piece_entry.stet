@@ -6,6 +6,9 @@ import ./numbers { place_text }
 // A call or a fetch.
 pub data LinkEntry { key target: Id, rate: Text = "60" }
 
+// What's typed into each link's field and hasn't been chosen, without the spaces around it.
+pub data Unchosen { reads: Text = "", calls: Text = "", fetches: Text = "" }
+
 pub data PieceEntry {
   name: Text = "",
   kind: Kind = :code,
@@ -15,6 +18,7 @@ pub data PieceEntry {
   reads: List<Id> = [],
   calls: List<LinkEntry> = [],
   fetches: List<LinkEntry> = [],
+  unchosen: Unchosen = Unchosen {},
 }
 
 pub fn PieceEntry.of(piece: Piece) -> PieceEntry {
@@ -38,6 +42,9 @@ pub fn with_targets(links: [LinkEntry], targets: [Id]) -> List<LinkEntry> {
 // `spot` is where the piece is now. The form hides the links of anything but code, so they're
 // dropped.
 pub fn PieceEntry.to_piece(self, spot: Spot) -> Piece fails Mistake {
+  claim if succeeds and @kind == :code { @unchosen == Unchosen {} }
+
+  if @kind == :code and @unchosen != Unchosen {} { fail Mistake { message: @unchosen.complaint() } }
   var piece = Piece {
     name: entries.name(@name),
     kind: @kind,
@@ -54,6 +61,13 @@ pub fn PieceEntry.to_piece(self, spot: Spot) -> Piece fails Mistake {
   }
 
   piece
+}
+
+fn Unchosen.complaint(self) -> Text {
+  sentences = [("Reads", @reads), ("Calls", @calls), ("Fetches", @fetches)]
+    .filter(((_, typed)) => not typed.is_empty())
+    .map(((field, typed)) => "{field} still has “{typed}” typed in.")
+  "{sentences.join(" ")} Choose a piece, or clear it."
 }
 
 fn unpinned(spot: Spot) -> Spot {
