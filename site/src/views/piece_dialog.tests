@@ -306,3 +306,20 @@ test "after any use of the link fields, Save keeps every link that shows, or is 
   expect saved.map(ids => ids.map(id => "{pieces[id].name}")) == shown
   expect tab.count(css("dialog")) == 0
 }
+
+test "a whole name and Enter chooses that piece, and part of one chooses the first match" {
+  set_time_limit(240s)
+  (field, more, typed, chosen) = each(
+    ("Reads", "", "cave", "cave"),
+    ("Fetches", "", "cave", "cave"),
+    ("Reads", "", "cav", "cave_map"),
+    ("Reads", "data Cave 10", "Cave", "Cave"),
+    ("Reads", "data Cave 10", "cave", "cave"),
+    ("Calls", "code oth 10", " oth ", "oth"),
+  )
+  tab = editing_loader("{cave_game}{more}")
+  tab.type(role(:field, field), typed)
+  tab.press("enter")
+  tab.press_in("Save", "enter")
+  expect tab.texts(css("[data-relation={field.lower_ascii()}] .piece-link")) == [chosen]
+}
