@@ -323,3 +323,40 @@ test "a whole name and Enter chooses that piece, and part of one chooses the fir
   tab.press_in("Save", "enter")
   expect tab.texts(css("[data-relation={field.lower_ascii()}] .piece-link")) == [chosen]
 }
+
+// Each is part of another, or differs from one only by its case.
+const alike_names: List<Text> = ["a", "A", "ab", "Ab", "aB", "ba", "aba", "a_b", "b"]
+
+test "whatever the pieces are called, a whole name and Enter never chooses another" {
+  set_time_limit(240s)
+  var rng = random.new(each(0..3)), names = copy alike_names
+  rng.shuffle(edit names)
+  code_names = names.filter(_ => rng.chance(0.4))
+  lines = names.map(name => "{if code_names.has(name) { "code" } else { "data" }} {name} 1\n")
+  tab = editing_loader("cartridge 4 x 1K fixed 1\ncode loader 1 at 0:$0000\n{lines.join("")}")
+  field = link_fields[each(0..3)]
+
+  // Some of these have been chosen already, and some are of a kind that the field doesn't take.
+  var chosen = List<Text>()
+  for _ in 0..12 {
+    name = names[rng.below(names.size)]
+    offered = names.filter(it => code_names.has(it) == (field == "Calls") and not chosen.has(it))
+    others = offered.filter(it => it != name and it.lower_ascii().contains(name.lower_ascii()))
+    tab.type(role(:field, field), if rng.chance(0.5) { name } else { " {name} " })
+    expect tab.texts(css(".picker [role=option]")) == offered.filter(it => it == name) + others
+    tab.press("enter")
+    if offered.has(name) { chosen.push(name) }
+    expect chips(tab, field) == chosen
+  }
+}
+
+test "the arrows still reach a longer name, whether or not the whole one is offered" {
+  set_time_limit(120s)
+  tab = editing_loader()
+  is_chosen = each(false, true)
+  if is_chosen { pick(tab, "Reads", "cave") }
+  tab.type(role(:field, "Reads"), "cave")
+  tab.press("down")
+  tab.press("enter")
+  expect chips(tab, "Reads").join(" ") == if is_chosen { "cave cave_map" } else { "cave_map" }
+}
