@@ -105,6 +105,9 @@ You may also notice these:
   except from the project's text, where Escape and then Tab moves the focus on.
 - A piece's form isn't saved while Reads, Calls or Fetches shows text that hasn't been chosen, and
   says which field and what text. Escape treats that text as typing. Spaces alone don't count.
+- In those fields, the piece whose name is just what you typed comes first, and Enter chooses it.
+  Case counts, and spaces around it don't. If that piece is already chosen, or can't go in the
+  field, a first row says so, and Enter chooses no other match unless you move to it.
 - The Pieces list keeps each name on one line. It may scroll sideways, but the page doesn't.
 - Undo's history ends at a reload, or a change in another tab.
 

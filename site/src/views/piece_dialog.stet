@@ -1,5 +1,6 @@
 // The form that adds a piece, or edits the one with this id.
 import widgets/combobox { MultiSelect, Option }
+import widgets/toasts
 import ../project
 import ../rules/edits { unused_id }
 import ../rules/piece { Id, Kind, Piece, alignments }
@@ -142,7 +143,27 @@ view PiecePicker(
   edit search: Text,
   on.change: List<Id>,
 ) {
-  live matches = offered.filter(id => name_of(id).lower_ascii().contains(@search.lower_ascii()))
+  live matches = offered
+    .filter(id => not chosen.has(id) and name_of(id).lower_ascii().contains(@search.lower_ascii()))
+    .sorted_by(id => name_of(id) != @search)
+
+  // Enter takes the first row. So if the text names a piece that isn't listed, a row that chooses
+  // nothing goes ahead of the other matches.
+  live stand_in: List<Option> = match project.current.ids_where(piece => piece.name == @search) {
+    [named] if not @matches.is_empty() and not @matches.has(named) => {
+      reason = if chosen.has(named) { "is already chosen" } else { "can't go in {label}" }
+      [Option { value: "none", label: "{@search} {reason}" }]
+    }
+    else => []
+  }
+
+  fn choose(options: [Option]) {
+    if options.first_where(option => option.value == "none") is some(refused) {
+      toasts.show("{refused.label}.")
+    }
+
+    on.change(options.filter_map(option => option.value.to_int()))
+  }
 
   <div class="picker">
     <label for={label}>{label}</label>
@@ -150,9 +171,9 @@ view PiecePicker(
       id={label}
       placeholder="Find a piece…"
       chosen={chosen.map(option_for)}
-      options={@matches.map(option_for)}
+      options={@stand_in + @matches.map(option_for)}
       on.search={@search = value.trim()}
-      on.change={on.change(value.filter_map(option => option.value.to_int()))}
+      on.change={choose(value)}
     />
   </div>
 }

@@ -343,7 +343,10 @@ test "whatever the pieces are called, a whole name and Enter never chooses anoth
     offered = names.filter(it => code_names.has(it) == (field == "Calls") and not chosen.has(it))
     others = offered.filter(it => it != name and it.lower_ascii().contains(name.lower_ascii()))
     tab.type(role(:field, field), if rng.chance(0.5) { name } else { " {name} " })
-    expect tab.texts(css(".picker [role=option]")) == offered.filter(it => it == name) + others
+    reason = if chosen.has(name) { "is already chosen" } else { "can't go in {field}" }
+    first = if offered.has(name) { name } else { "{name} {reason}" }
+    expect tab.texts(css(".picker [role=option]"))
+      == if offered.has(name) or not others.is_empty() { [first] + others } else { [] }
     tab.press("enter")
     if offered.has(name) { chosen.push(name) }
     expect chips(tab, field) == chosen
@@ -359,4 +362,12 @@ test "the arrows still reach a longer name, whether or not the whole one is offe
   tab.press("down")
   tab.press("enter")
   expect chips(tab, "Reads").join(" ") == if is_chosen { "cave cave_map" } else { "cave_map" }
+}
+
+test "Enter on the name of a piece that can't go in the field says so" {
+  set_time_limit(120s)
+  tab = editing_loader("{cave_game}code cave_loader 10")
+  tab.type(role(:field, "Calls"), "cave")
+  tab.press("enter")
+  expect chips(tab, "Calls").is_empty() and tab.has_text(css(".toast"), "cave can't go in Calls.")
 }
