@@ -1,4 +1,5 @@
 import test_tabs { BrowserTab, css, wait }
+import ../rules/samples { at, pin, spots }
 import ../visit { figures, open_game, whereabouts }
 
 with test_tabs
@@ -54,4 +55,24 @@ test "Escape, or letting go off the board, leaves the piece where it was" {
   wait(100ms)
   tab.pointer_up()
   expect tab.count(css(".landing")) == 0 and figures(tab)[3] == "1,024"
+}
+
+const tall_game = """
+  cartridge 32 x 8K fixed 1
+  level cave 4000 at 1:$2000
+  music song 1000 at 2:$2000
+  code player 500 at 2:$2400
+    reads song
+
+  """
+
+test "a piece that's dropped after scrolling lands in the bank that's now under the pointer" {
+  set_time_limit(120s)
+  tab = hold_over("cave", 2, 10, game: tall_game)
+  expect tab.texts(css(".landing")) == ["2:$2000 lifts 2 pieces"]
+  tab.scroll_by(css("html"), 0, 1120)
+  wait(100ms)
+  expect tab.texts(css(".landing")) == ["18:$2000 0 switches"]
+  tab.pointer_up()
+  expect spots(visit.saved_game(tab)) == [pin(18, 0x2000), at(2, 0x2000), at(2, 0x2400)]
 }
