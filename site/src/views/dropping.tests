@@ -1,6 +1,8 @@
-import test_tabs { BrowserTab, css, wait }
+import random
+import test_tabs { BoundingBox, BrowserTab, css, wait }
 import ../rules/samples { at, pin, spots }
 import ../visit { figures, open_game, whereabouts }
+import ../words/entries
 
 with test_tabs
 
@@ -75,4 +77,63 @@ test "a piece that's dropped after scrolling lands in the bank that's now under 
   expect tab.texts(css(".landing")) == ["18:$2000 0 switches"]
   tab.pointer_up()
   expect spots(visit.saved_game(tab)) == [pin(18, 0x2000), at(2, 0x2000), at(2, 0x2400)]
+}
+
+// The bank whose chip the browser shows at a point of the window.
+fn bank_shown_at(tab: BrowserTab, x: F64, y: F64, window_height: Int) -> Int? {
+  point = BoundingBox { x, y, width: 0.01, height: 0.01 }
+  if y >= F64(window_height) { return none }
+  if tab.bounding_boxes(css(".details")).any(box => box.overlaps(point)) { return none }
+  tab.bounding_boxes(css(".bank")).find_where(box => box.overlaps(point))
+}
+
+test "whatever moves during a drag, the outline and the drop are under the pointer" {
+  set_time_limit(240s)
+  var rng = random.new(each(0..8)), height = 900
+  tab = open_game(tall_game)
+  tab.resize(1400, height)
+  visit.select(tab, "cave")
+  tab.point_at(css("[data-piece=cave]"), 20, 10)
+  tab.pointer_down()
+  var x = 0.0, y = 0.0
+  for step in 0..12 {
+    match if step == 0 { 0 } else { rng.below(5) } {
+      0 | 1 => {
+        (x, y) = (F64(rng.below(990)) + 0.5, F64(rng.below(1000)) + 0.5)
+        tab.point_at(css("html"), x, y - tab.bounding_box(css("html")).y)
+      }
+      2 | 3 => tab.scroll_by(css("html"), 0, F64(rng.below(1400) - 600))
+      else => {
+        height = 700 + rng.below(200)
+        tab.resize([850, 1000, 1400][rng.below(3)], height)
+      }
+    }
+
+    wait(100ms)
+    shown = tab.texts(css(".landing strong")).first().map(text => entries.place(text).bank)
+    expect (step, shown.map(bank => Int(bank))) == (step, bank_shown_at(tab, x, y, height))
+
+    // It's held 10 pixels below its top, and may snap by 14. A bank's ends stop it.
+    if shown is some(bank) {
+      (outline, memory) =
+        (tab.bounding_box(css(".landing")), tab.bounding_box(css("[data-bank='{bank}'] .memory")))
+      wanted = (y - 10.0).clamp(memory.y, memory.y + memory.height - outline.height)
+      expect (outline.y - wanted).abs() <= 15.0
+    }
+  }
+
+  promised = tab.texts(css(".landing strong")).first().map(text => entries.place(text))
+  tab.pointer_up()
+  match promised {
+    some(place) => expect visit.saved_game(tab).pieces[0].spot == :pinned(place)
+    none => expect tab.is_disabled("Undo")
+  }
+}
+
+test "scrolling that leaves the pointer between two rows, or below the board, changes nothing" {
+  set_time_limit(120s)
+  tab = hold_over("cave", 2, 10, game: tall_game)
+  tab.scroll_by(css("html"), 0, each(494.0, 2200.0))
+  tab.pointer_up()
+  expect tab.count(css(".landing")) == 0 and tab.is_disabled("Undo")
 }
