@@ -82,6 +82,9 @@ You may also notice these:
   piece isn't dropped, and the page names the highest pin.
 - A drop closes a bank's list of bytes if that bank has gone or has a new number.
 - A pinned piece has to be unpinned before it can be dragged.
+- A dragged piece lands where the pointer is when you let go, however the page has scrolled, and its
+  outline shows that place. Letting go over no bank changes nothing. That includes between two
+  chips, over the details and outside the window.
 - Only code reads, calls or fetches. It calls code, and reads or fetches anything else. It can't
   fetch a piece twice, or both read and fetch it.
 - Deleting a piece deletes the links to it. A piece that's read or fetched can't become code, and

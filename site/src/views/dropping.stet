@@ -37,15 +37,38 @@ fn lift(id: Id) {
   aim()
 }
 
-fn aim() { @target = place_under_pointer() }
+// The board can move under a pointer that's still, as it does when the page scrolls.
+task keep_aiming {
+  run while @is_dragging
+
+  loop {
+    _ = await Window.next_frame()
+    aim()
+  }
+}
+
+fn aim() {
+  place = place_under_pointer()
+  if place != @target { @target = place }
+}
 
 fn place_under_pointer() -> Place? {
   (id, _) = try loose_piece()
+  if is_board_hidden_at(@drag.pointer) { return none }
   frame = try page.rect("#banks")
   x = (@drag.pointer.x - frame.x) / frame.width * board.grid.width()
   y = @drag.pointer.y - frame.y
   bank = try board.grid.bank_at(x, y)
   snap(project.current, id, bank, board.grid.offset_at(bank, y - @grip))
+}
+
+// A drag goes on outside the window, and in a narrow one the details lie over the board.
+fn is_board_hidden_at(point: dragging.Point) -> Bool {
+  (width, height) = Window.size()
+  not (0.0 <= point.x < F64(width) and 0.0 <= point.y < F64(height))
+    or (page.rect(".details") is some(panel)
+      and 0.0 <= point.x - panel.x < panel.width
+      and 0.0 <= point.y - panel.y < panel.height)
 }
 
 // The held piece may have been deleted or pinned since it was lifted.
@@ -56,7 +79,7 @@ fn loose_piece() -> (Id, Piece)? {
 }
 
 fn drop() {
-  if loose_piece() is some((id, _)) and @target is some(place) {
+  if loose_piece() is some((id, _)) and place_under_pointer() is some(place) {
     project.pin(id, place) catch e { toasts.show(e.message, kind: :warning) }
 
     selection.choose(:piece(id))

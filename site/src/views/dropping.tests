@@ -80,18 +80,18 @@ test "a piece that's dropped after scrolling lands in the bank that's now under 
 }
 
 // The bank whose chip the browser shows at a point of the window.
-fn bank_shown_at(tab: BrowserTab, x: F64, y: F64, window_height: Int) -> Int? {
+fn bank_shown_at(tab: BrowserTab, x: F64, y: F64, window: (Int, Int)) -> Int? {
   point = BoundingBox { x, y, width: 0.01, height: 0.01 }
-  if y >= F64(window_height) { return none }
+  if x >= F64(window.0) or y >= F64(window.1) { return none }
   if tab.bounding_boxes(css(".details")).any(box => box.overlaps(point)) { return none }
   tab.bounding_boxes(css(".bank")).find_where(box => box.overlaps(point))
 }
 
 test "whatever moves during a drag, the outline and the drop are under the pointer" {
   set_time_limit(240s)
-  var rng = random.new(each(0..8)), height = 900
+  var rng = random.new(each(0..8)), width = 1400, height = 900
   tab = open_game(tall_game)
-  tab.resize(1400, height)
+  tab.resize(width, height)
   visit.select(tab, "cave")
   tab.point_at(css("[data-piece=cave]"), 20, 10)
   tab.pointer_down()
@@ -99,19 +99,19 @@ test "whatever moves during a drag, the outline and the drop are under the point
   for step in 0..12 {
     match if step == 0 { 0 } else { rng.below(5) } {
       0 | 1 => {
-        (x, y) = (F64(rng.below(990)) + 0.5, F64(rng.below(1000)) + 0.5)
+        (x, y) = (F64(rng.below(width)) + 0.5, F64(rng.below(height)) + 0.5)
         tab.point_at(css("html"), x, y - tab.bounding_box(css("html")).y)
       }
       2 | 3 => tab.scroll_by(css("html"), 0, F64(rng.below(1400) - 600))
       else => {
-        height = 700 + rng.below(200)
-        tab.resize([850, 1000, 1400][rng.below(3)], height)
+        (width, height) = ([850, 1000, 1400][rng.below(3)], 500 + rng.below(400))
+        tab.resize(width, height)
       }
     }
 
     wait(100ms)
     shown = tab.texts(css(".landing strong")).first().map(text => entries.place(text).bank)
-    expect (step, shown.map(bank => Int(bank))) == (step, bank_shown_at(tab, x, y, height))
+    expect (step, shown.map(bank => Int(bank))) == (step, bank_shown_at(tab, x, y, (width, height)))
 
     // It's held 10 pixels below its top, and may snap by 14. A bank's ends stop it.
     if shown is some(bank) {
@@ -130,10 +130,10 @@ test "whatever moves during a drag, the outline and the drop are under the point
   }
 }
 
-test "scrolling that leaves the pointer between two rows, or below the board, changes nothing" {
+test "scrolling that leaves the pointer between two rows changes nothing" {
   set_time_limit(120s)
   tab = hold_over("cave", 2, 10, game: tall_game)
-  tab.scroll_by(css("html"), 0, each(494.0, 2200.0))
+  tab.scroll_by(css("html"), 0, 494)
   tab.pointer_up()
   expect tab.count(css(".landing")) == 0 and tab.is_disabled("Undo")
 }

@@ -52,11 +52,14 @@ pub fn Grid.block(self, place: Place, size: Int) -> Area {
   }
 }
 
+// It's none between the chips.
 pub fn Grid.bank_at(self, x: F64, y: F64) -> Bank? {
   if not (0.0 <= x < @width() and 0.0 <= y < @height()) { return none }
   (column, row) = (try (x / column_width).floor().to_int(), try (y / row_height).floor().to_int())
   bank = row * @columns + column
-  if bank < @cartridge.bank_count { bank } else { none }
+  if bank >= @cartridge.bank_count { return none }
+  chip = @chip(bank)
+  if 0.0 <= x - chip.x < chip.width and y - chip.y < chip.height { bank } else { none }
 }
 
 // How far into a bank a height on the board is. It may be before its start, or past its end.

@@ -9,4 +9,5 @@ test "nine banks make a row of five and a row of four" {
 test "a point on the board leads back to its bank and its offset" {
   expect grid.bank_at(114.0, 716.0) == 6 and grid.offset_at(6, 716.0) == 256
   expect grid.bank_at(450.0, 716.0) is none
+  expect grid.bank_at(105.0, 716.0) is none and grid.bank_at(114.0, 540.0) is none
 }
