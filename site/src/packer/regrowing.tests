@@ -1,4 +1,5 @@
 // Finding room for a piece that has grown, when many others are in its way.
+import random { Rng }
 import ./pack { pack }
 import ./placing { Goal }
 import ../rules/cartridge { Cartridge }
@@ -48,4 +49,130 @@ test "a level that needs a whole bank moves just that bank's pieces" {
   expect after.is_complete()
   bank = after.pieces[3 * count].place()?.bank
   expect displaced(before, after) == before.ids_where(piece => piece.place()?.bank == bank)
+}
+
+// A game that's known to fit, with each bank `percent` full of small pieces and perhaps one large
+// level. A few are aligned or pinned, and a few are code with links.
+pub fn crowded_plan(edit rng: Rng, percent: Int) -> Layout {
+  hardware = Cartridge { bank_size: 2048, bank_count: 3 + rng.below(3), fixed_count: rng.below(2) }
+  var pieces = List<Piece>()
+  for bank in 0..hardware.bank_count {
+    (start, end) = (hardware.start(bank), hardware.start(bank) + 2048 * percent / 100)
+    var address = start
+    if bank == 1 or rng.chance(0.3) {
+      size = (end - start) * (60 + rng.below(41)) / 100
+      pieces.push(Piece { ..art("p{pieces.size}", size, at(bank, start)), kind: :level })
+      address += size
+    }
+
+    while address < end {
+      size = min(end - address, 8 + rng.below(50))
+      spot = if rng.chance(0.01) { pin(bank, address) } else { at(bank, address) }
+      alignment = if address % 8 == 0 and rng.chance(0.5) { 8 } else { 1 }
+      seen = List
+        .filled_by(pieces.size, id => id)
+        .filter(
+          id => not pieces[id].is_code()
+            and pieces[id].place() is some(place)
+            and hardware.sees(bank, place.bank)
+        )
+      pieces.push(
+        if seen.size >= 2 and rng.chance(0.15) {
+          targets = rng.sample(seen, 2)
+          fetches = if rng.chance(0.2) { List.filled(1, (targets[1], 5)) } else { [] }
+          code("p{pieces.size}", size, spot, reads: [targets[0]], fetches: fetches)
+        } else {
+          art("p{pieces.size}", size, spot, alignment)
+        }
+      )
+      address += size
+    }
+  }
+
+  layout_of(pieces, hardware)
+}
+
+fn with_only_pins(layout: Layout) -> Layout {
+  layout_of(
+    layout.pieces.map((_, piece) => if piece.is_pinned() {
+      piece
+    } else {
+      Piece { ..piece, spot: :waiting(none) }
+    }),
+    layout.cartridge,
+  )
+}
+
+// The plan's game, as it was packed when its levels were small, and with them grown since.
+pub fn outgrown(plan: Layout, rounds: u16) -> Layout {
+  levels = plan.ids_where(piece => piece.kind == :level)
+  var layout = with_only_pins(plan)
+  for id in levels { layout = resized(layout, id, 100) }
+  layout = pack(layout, :fewest_switches, rounds: rounds)
+  for id in levels { layout = resized(layout, id, plan.pieces[id].size) }
+  layout
+}
+
+test "where packing afresh finds room for everything, so do Fit in and Pack" {
+  set_time_limit(240s)
+  percent = each(60, 90, 98)
+  var fitting = 0
+  for seed in 0..12 {
+    var rng = random.new(seed)
+    grown = outgrown(crowded_plan(edit rng, percent), 200)
+
+    // A page that's just been opened has the seed 0.
+    fits_afresh = [0, seed].any(
+      it => pack(with_only_pins(grown), :fewest_switches, seed: it, rounds: 200).is_complete()
+    )
+    if not fits_afresh { continue }
+    fitting += 1
+    for goal in Goal.all {
+      expect (seed, goal, pack(grown, goal, seed: seed, rounds: 200).waiting()) == (seed, goal, [])
+    }
+  }
+
+  expect fitting >= 6
+}
+
+// Tries every address in every bank.
+fn fewest_in_the_way(layout: Layout, size: Int) -> Int? {
+  hardware = layout.cartridge
+  var counts = List<Int>()
+  for bank in 0..hardware.bank_count {
+    for address in hardware.start(bank)..=hardware.end(bank) - size {
+      newcomer = art("newcomer", size, at(bank, address))
+      in_the_way = layout.ids_where(piece => piece.overlaps(newcomer))
+      if not in_the_way.any(id => layout.pieces[id].is_pinned()) { counts.push(in_the_way.size) }
+    }
+  }
+
+  counts.min()
+}
+
+test "where small pieces have gaps to go to, Fit in moves just the fewest that are in the way" {
+  set_time_limit(240s)
+  for seed in 0..20 {
+    var rng = random.new(seed), pieces = List<Piece>()
+    for bank in 0..4 {
+      var address = 0
+      while address < 980 {
+        size = 4 + rng.below(20)
+        spot = if bank == 0 and rng.chance(0.05) { pin(bank, address) } else { at(bank, address) }
+        pieces.push(art("p{pieces.size}", size, spot))
+        address += size + if rng.chance(0.2) { 30 + rng.below(40) } else { 0 }
+      }
+    }
+
+    size = 600 + rng.below(425)
+    before = layout_of(pieces + [art("cave", size)], Cartridge {
+      bank_size: 1024,
+      bank_count: 4,
+      fixed_count: 0,
+    })
+
+    after = pack(before, :fewest_moves, rounds: 200)
+    expect (seed, after.is_complete(), some(displaced(before, after).size))
+      == (seed, true, fewest_in_the_way(before, size))
+  }
 }
