@@ -12,15 +12,37 @@ data Load { members: List<Int> = [], used: Int = 0, padded: Int = 0, fit: Fit? =
 // `work` is a rough count of the steps that have gone into it, by which the search paces itself.
 pub type Draft { pub readonly banks: List<Int?>, loads: List<Load>, pub work: Int = 0 }
 
-// Starts with each piece where the layout has it.
-pub fn Draft.of(puzzle: Puzzle) -> Draft {
-  var draft = Draft {
+fn Draft.empty(puzzle: Puzzle) -> Draft {
+  Draft {
     banks: List.filled(puzzle.nodes.size, none),
     loads: List.filled(puzzle.cartridge.bank_count, Load {}),
   }
+}
 
+// Starts with each piece where the layout has it.
+pub fn Draft.of(puzzle: Puzzle) -> Draft {
+  var draft = Draft.empty(puzzle)
   for at, node in puzzle.nodes {
     if node.was_placed and node.home is some(home) { draft.add(puzzle, at, home.bank) }
+  }
+
+  draft
+}
+
+// Has each piece in the bank that `places` gives it. It has that address too, unless other
+// addresses would keep more of the bank at home.
+pub fn Draft.at(puzzle: Puzzle, places: Map<Id, Place>) -> Draft {
+  var draft = Draft.empty(puzzle)
+  for at, node in puzzle.nodes {
+    if places.get(node.id) is some(place) { draft.add(puzzle, at, place.bank) }
+  }
+
+  for bank, edit load in draft.loads {
+    given = Fit.of(
+      load.members.map(at => puzzle.nodes[at].item_in(bank)),
+      load.members.map(at => Int(places[puzzle.nodes[at].id].address)),
+    )
+    load.fit = fitting.gentler(given, fit_in(puzzle, load.members, bank, edit draft.work))
   }
 
   draft

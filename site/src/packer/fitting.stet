@@ -13,6 +13,22 @@ pub data Item {
 // An address for each item. `kept` items are at home, and `undisturbed` of those are settled ones.
 pub data Fit { addresses: List<Int>, kept: Int, undisturbed: Int = 0 }
 
+pub fn Fit.of(items: [Item], take addresses: List<Int>) -> Fit {
+  var kept = 0, undisturbed = 0
+  for at, item in items {
+    if item.home != addresses[at] { continue }
+    kept += 1
+    if item.is_settled { undisturbed += 1 }
+  }
+
+  Fit { addresses, kept, undisturbed }
+}
+
+// The one that keeps more at home, and the settled ones above all.
+pub fn gentler(take first: Fit?, take second: Fit?) -> Fit? {
+  [first, second].filter_map(found => found).max_by(found => (found.undisturbed, found.kept))
+}
+
 // Keeps as many items at home as it can, and the settled ones above all. It tries a few good orders
 // and not every one, so it may miss a very tight fit.
 pub fn fit(items: [Item], start: Int, end: Int) -> Fit? {
@@ -21,9 +37,7 @@ pub fn fit(items: [Item], start: Int, end: Int) -> Fit? {
   by_home = loose.sorted_by(at => items[at].home else end)
   by_size = loose.sorted_by(at => -items[at].size)
 
-  gentle = [squeeze(pinned, items, by_size), fill(pinned, items, by_home)]
-  if gentle.filter_map(found => found).max_by(found => (found.undisturbed, found.kept))
-      is some(best) {
+  if gentler(squeeze(pinned, items, by_size), fill(pinned, items, by_home)) is some(best) {
     return best
   }
 
@@ -143,10 +157,10 @@ fn squeeze(take strip: Strip, items: [Item], largest_first: [Int]) -> Fit? {
 }
 
 // A block that isn't firm may still be pushed aside.
-data Block { item: Int, start: Int, end: Int, is_firm: Bool }
+pub data Block { item: Int, start: Int, end: Int, is_firm: Bool }
 
 // The bank so far, with its blocks in order of address.
-data Strip { start: Int, end: Int, blocks: List<Block> = [] }
+pub data Strip { start: Int, end: Int, blocks: List<Block> = [] }
 
 fn Strip.with_pins(items: [Item], start: Int, end: Int) -> Strip {
   var strip = Strip { start, end }
@@ -165,7 +179,7 @@ fn Strip.under(self, item: Item, address: Int) -> (Int, Int) {
   )
 }
 
-fn Strip.is_free(self, item: Item, address: Int) -> Bool {
+pub fn Strip.is_free(self, item: Item, address: Int) -> Bool {
   (from, to) = @under(item, address)
   from == to and @holds(item, address)
 }
@@ -178,6 +192,11 @@ fn Strip.first_gap(self, item: Item) -> Int? { @gap_among(@blocks, item, @start)
 
 fn Strip.first_gap_from(self, item: Item, from: Int) -> Int? {
   @gap_among(@blocks[@blocks.partition_point(block => block.end <= from)..], item, from)
+}
+
+// The lowest address that covers no firm block.
+pub fn Strip.lowest_address(self, item: Item) -> Int? {
+  @gap_among(@blocks.filter(block => block.is_firm), item, @start)
 }
 
 // `above` has the blocks that end above `from`.
@@ -194,7 +213,7 @@ fn Strip.gap_among(self, above: [Block], item: Item, from: Int) -> Int? {
 }
 
 // The address that costs least, and covers no firm block. A tie goes to home, and then the lowest.
-fn Strip.best_address(self, item: Item, items: [Item]) -> Int? {
+pub fn Strip.best_address(self, item: Item, items: [Item]) -> Int? {
   if @first_gap(item) is some(address) { return address }
 
   var best: (Shove, Int)? = none
@@ -229,7 +248,7 @@ fn Strip.shove(self, item: Item, address: Int, items: [Item]) -> Shove? {
 }
 
 // Returns the items that were pushed aside.
-fn Strip.put(edit self, at: Int, item: Item, address: Int, is_firm: Bool) -> List<Int> {
+pub fn Strip.put(edit self, at: Int, item: Item, address: Int, is_firm: Bool) -> List<Int> {
   (from, to) = @under(item, address)
   pushed = @blocks[from..to].map(block => block.item)
   @blocks.replace_range(from, to, [
@@ -239,13 +258,7 @@ fn Strip.put(edit self, at: Int, item: Item, address: Int, is_firm: Bool) -> Lis
 }
 
 fn Strip.to_fit(self, items: [Item]) -> Fit {
-  var found = Fit { addresses: List.filled(items.size, 0), kept: 0 }
-  for block in @blocks {
-    found.addresses[block.item] = block.start
-    if items[block.item].home != block.start { continue }
-    found.kept += 1
-    if items[block.item].is_settled { found.undisturbed += 1 }
-  }
-
-  found
+  var addresses = List.filled(items.size, 0)
+  for block in @blocks { addresses[block.item] = block.start }
+  Fit.of(items, addresses)
 }

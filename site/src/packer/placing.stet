@@ -176,10 +176,17 @@ fn keeps_reach(draft: Draft, puzzle: Puzzle, bundle: [Int], bank: Int) -> Bool {
 }
 
 // Lower is better. A tie spares the fixed banks, whose room is worth the most.
-data Rank { first: Int = 0, second: Int = 0, is_fixed: Bool = false, luck: Int }
-Rank is Ordered
+pub data Rank { first: Int = 0, second: Int = 0, is_fixed: Bool = false, luck: Int }
+pub Rank is Ordered
 
-fn rank_of(draft: Draft, puzzle: Puzzle, bundle: [Int], bank: Int, goal: Goal, luck: Int) -> Rank {
+pub fn rank_of(
+  draft: Draft,
+  puzzle: Puzzle,
+  bundle: [Int],
+  bank: Int,
+  goal: Goal,
+  luck: Int,
+) -> Rank {
   far = bundle.sum(at => far_rate_in(draft, puzzle, at, bank))
   away = bundle.count(at => puzzle.nodes[at].home?.bank != bank)
   (first, second) = if goal == :fewest_switches { (far, away) } else { (away, far) }

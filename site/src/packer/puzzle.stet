@@ -101,6 +101,18 @@ pub fn Puzzle.of(layout: Layout) -> Puzzle {
   Puzzle { cartridge: layout.cartridge, nodes, edges, open_runs, placed_count, has_fetches }
 }
 
+// It's plain that some piece can't be placed. A puzzle may have no answer and still not be
+// hopeless.
+pub fn Puzzle.is_hopeless(self) -> Bool {
+  in_view = (@cartridge.fixed_count + 1) * @cartridge.bank_size
+  longest_run = @open_runs.max()
+  @nodes.sum(node => node.size) > @cartridge.capacity()
+    or @nodes.any(node => not node.is_pinned and longest_run is some(run) and node.size > run)
+    or @nodes.any(
+      node => node.is_code and node.size + node.partners.sum(at => @nodes[at].size) > in_view
+    )
+}
+
 fn needs_fixed_bank(layout: Layout, piece: Piece) -> Bool {
   in_view = (layout.cartridge.fixed_count + 1) * layout.cartridge.bank_size
   piece.is_code()

@@ -6,6 +6,7 @@ import random { Rng }
 import ../rules/cartridge { Place }
 import ../rules/layout { Layout }
 import ../rules/piece { Id }
+import ./clearing { Manner, make_room }
 import ./draft { Draft, Kept }
 import ./lifting { lift_some }
 import ./placing { Goal, place_waiting }
@@ -18,10 +19,16 @@ const typical_lift = 8.0
 // fewer rounds and not a longer wait. A clock would do that too, but its answers wouldn't repeat.
 const work_in_a_round = 4000
 
+const clearing_tries = 24
+
 pub fn propose(layout: Layout, goal: Goal, rounds: Size, seed: Int) -> Map<Id, Place>? {
   if layout.pieces.is_empty() { return none }
   puzzle = Puzzle.of(layout)
   var rng = random.new(seed)
+  search(puzzle, goal, rounds, edit rng).draft.places(puzzle)
+}
+
+fn search(puzzle: Puzzle, goal: Goal, rounds: Size, edit rng: Rng) -> Scored {
   var best =
     Scored.of(Draft.of(puzzle), puzzle, goal) else panic("the placed pieces fit where they are")
 
@@ -29,24 +36,57 @@ pub fn propose(layout: Layout, goal: Goal, rounds: Size, seed: Int) -> Map<Id, P
   // they never get back on, and those cycles are wasted. So more follow, which drop nothing.
   for may_drop in [true, false] {
     for _ in 0..cycles {
-      best = cycle(best, puzzle, goal, rounds / cycles, may_drop, edit rng)
+      best = cycle(copy best, best, puzzle, goal, rounds / cycles, may_drop, edit rng)
     }
 
     if best.score.waiting_bytes == 0 { break }
   }
 
-  best.draft.places(puzzle)
+  may_do_better = best.score.waiting_bytes > 0 or (goal == :fewest_moves and best.score.first > 0)
+  if may_do_better { with_room_made(best, puzzle, goal, rounds, edit rng) } else { best }
 }
 
+// A round lifts too few pieces to make room for a large one among dozens of small ones. So this
+// tries pushing them all out at once, and searches on from there if that looks better.
+fn with_room_made(
+  take best: Scored,
+  puzzle: Puzzle,
+  goal: Goal,
+  rounds: Size,
+  edit rng: Rng,
+) -> Scored {
+  var lead: Scored? = none, work_left = rounds * work_in_a_round / 2
+  may_drop = not puzzle.is_hopeless()
+  for tries in 0..clearing_tries {
+    manner = Manner {
+      largest_pushed: puzzle.cartridge.bank_size >> (tries % 6),
+      noise: F64(tries / 6),
+      most_work: work_left,
+    }
+
+    cleared =
+      Scored.of(make_room(puzzle, manner, edit rng), puzzle, goal) else panic("it has addresses")
+    work_left -= cleared.draft.work
+    is_whole = not drops_a_piece(cleared.draft, puzzle)
+    if cleared.score < (lead?.score else best.score) and (is_whole or may_drop) { lead = cleared }
+    if cleared.score < best.score and is_whole { best = cleared }
+    if work_left <= 0 { break }
+  }
+
+  cycle(best, lead else return best, puzzle, goal, rounds, may_drop, edit rng)
+}
+
+// Searches on from `current`, and returns `best` unless it finds better.
 fn cycle(
   take best: Scored,
+  take current: Scored,
   puzzle: Puzzle,
   goal: Goal,
   rounds: Int,
   may_drop: Bool,
   edit rng: Rng,
 ) -> Scored {
-  var current = copy best, work = 0
+  var work = 0
   budget = rounds * work_in_a_round
   while work < budget {
     var draft = copy current.draft
