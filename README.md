@@ -58,6 +58,8 @@ The keys are P to pack, N for a new piece, Escape, and Ctrl+Z and Ctrl+Shift+Z f
    switches exactly once, with the right pieces.
 9. Dropping banks loses no piece and leaves none waiting. Two pieces share a bank afterwards just
    when they did before, and the switches a second are the same.
+10. Where Pack finds room for everything with only the pins' addresses given, Fit in and Pack find
+    it too, however many small pieces have to move.
 
 You may also notice these:
 
@@ -175,9 +177,12 @@ that Pack or Fit in finds room, or saves any switches.
 - That the search finds room, and how well it packs. It's a heuristic, so it may miss the best
   packing or a very tight fit. It often misses one that leaves only a few bytes free in each of
   several banks. Trying again may help.
-  - **A known bug:** it can also miss an easy fit. If dozens of small pieces have to move to make
-    room for a large one, it may find no room on a half-empty cartridge, even after many tries.
-    REVIEWS.md has the cases.
+  - Rule 10, on generated games from 60% full to nearly full. Where small pieces with no links have
+    gaps to go to, Fit in moves just the fewest that are in a large one's way. On a cartridge that's
+    full to its last few bytes, it may have to start afresh, and then moves more than it must.
+  - In so tight a game, room is found by luck. Each press packs afresh twice if it has to: as Pack
+    would have on that press, and as it does on a page that's just been opened. Some other press may
+    be luckier.
   - Pack matches an exhaustive search on 100 small games, and on 100 with fetches. On small games
     with pins and alignment, it misses the fewest switches in about 1 in 1,000.
   - On such games, Fit in moves no others when none has to move. In about 1 in 100 it moves more

@@ -101,6 +101,17 @@ pub fn Puzzle.of(layout: Layout) -> Puzzle {
   Puzzle { cartridge: layout.cartridge, nodes, edges, open_runs, placed_count, has_fetches }
 }
 
+// The same game, with only the pins' addresses given.
+pub fn Puzzle.afresh(self) -> Puzzle {
+  nodes = @nodes.map(node => if node.is_pinned {
+    node
+  } else {
+    Node { ..node, was_placed: false, home: none }
+  })
+
+  Puzzle { ..self, nodes, placed_count: @nodes.count(node => node.is_pinned) }
+}
+
 // It's plain that some piece can't be placed. A puzzle may have no answer and still not be
 // hopeless.
 pub fn Puzzle.is_hopeless(self) -> Bool {

@@ -53,7 +53,7 @@ test "a level that needs a whole bank moves just that bank's pieces" {
 
 // A game that's known to fit, with each bank `percent` full of small pieces and perhaps one large
 // level. A few are aligned or pinned, and a few are code with links.
-pub fn crowded_plan(edit rng: Rng, percent: Int) -> Layout {
+fn crowded_plan(edit rng: Rng, percent: Int) -> Layout {
   hardware = Cartridge { bank_size: 2048, bank_count: 3 + rng.below(3), fixed_count: rng.below(2) }
   var pieces = List<Piece>()
   for bank in 0..hardware.bank_count {
@@ -104,7 +104,7 @@ fn with_only_pins(layout: Layout) -> Layout {
 }
 
 // The plan's game, as it was packed when its levels were small, and with them grown since.
-pub fn outgrown(plan: Layout, rounds: u16) -> Layout {
+fn outgrown(plan: Layout, rounds: u16) -> Layout {
   levels = plan.ids_where(piece => piece.kind == :level)
   var layout = with_only_pins(plan)
   for id in levels { layout = resized(layout, id, 100) }
@@ -113,13 +113,36 @@ pub fn outgrown(plan: Layout, rounds: u16) -> Layout {
   layout
 }
 
+// Six banks that are nearly full, which the search only solves with luck. Most
+// of the pieces have been put in other banks than the plan's.
+fn tight_game(edit rng: Rng) -> Layout {
+  var sizes = List<Int>()
+  for _ in 0..6 {
+    (first, second) = (200 + rng.below(200), 200 + rng.below(200))
+    sizes.extend([first, second, 1024 - first - second - rng.below(40)])
+  }
+
+  rng.shuffle(edit sizes)
+  var used = [0; 6]
+  pieces = List.filled_by(sizes.size, id => {
+    bank = used.find_where(bytes => bytes + sizes[id] <= 1024) else return art("p{id}", sizes[id])
+    used[bank] += sizes[id]
+    art("p{id}", sizes[id], at(bank, used[bank] - sizes[id]))
+  })
+
+  layout_of(pieces, Cartridge { bank_size: 1024, bank_count: 6, fixed_count: 0 })
+}
+
 test "where packing afresh finds room for everything, so do Fit in and Pack" {
   set_time_limit(240s)
-  percent = each(60, 90, 98)
+  percent = each<Int?>(60, 90, 98, none)
   var fitting = 0
   for seed in 0..12 {
     var rng = random.new(seed)
-    grown = outgrown(crowded_plan(edit rng, percent), 200)
+    grown = match percent {
+      some(full) => outgrown(crowded_plan(edit rng, full), 200)
+      none => tight_game(edit rng)
+    }
 
     // A page that's just been opened has the seed 0.
     fits_afresh = [0, seed].any(

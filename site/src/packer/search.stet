@@ -8,6 +8,7 @@ import ../rules/layout { Layout }
 import ../rules/piece { Id }
 import ./clearing { Manner, make_room }
 import ./draft { Draft, Kept }
+import ./renumbering { nearer_home }
 import ./lifting { lift_some }
 import ./placing { Goal, place_waiting }
 import ./puzzle { Puzzle }
@@ -25,7 +26,34 @@ pub fn propose(layout: Layout, goal: Goal, rounds: Size, seed: Int) -> Map<Id, P
   if layout.pieces.is_empty() { return none }
   puzzle = Puzzle.of(layout)
   var rng = random.new(seed)
-  search(puzzle, goal, rounds, edit rng).draft.places(puzzle)
+  var best = search(puzzle, goal, rounds, edit rng)
+  if best.score.waiting_bytes > 0 and packed_afresh(puzzle, goal, rounds, seed) is some(fresh) {
+    best = cycle(fresh, fresh, puzzle, goal, rounds, false, edit rng)
+  }
+
+  best.draft.places(puzzle)
+}
+
+// What Pack finds with only the pins' addresses given, if that has room for everything. It tries
+// this seed, and the one that a page starts with.
+fn packed_afresh(puzzle: Puzzle, goal: Goal, rounds: Size, seed: Int) -> Scored? {
+  if puzzle.is_hopeless() { return none }
+  fresh = puzzle.afresh()
+  for fresh_seed in Set.of([seed, 0]) {
+    has_just_failed = fresh_seed == seed and goal == :fewest_switches and fresh == puzzle
+    if has_just_failed { continue }
+    var rng = random.new(fresh_seed)
+    found = search(fresh, :fewest_switches, rounds, edit rng)
+    if found.score.waiting_bytes == 0 {
+      return Scored.of(
+        Draft.at(puzzle, nearer_home(puzzle, found.draft.places(fresh))),
+        puzzle,
+        goal,
+      )
+    }
+  }
+
+  none
 }
 
 fn search(puzzle: Puzzle, goal: Goal, rounds: Size, edit rng: Rng) -> Scored {
