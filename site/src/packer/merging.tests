@@ -1,7 +1,10 @@
-import ../rules/cartridge { Cartridge }
+import random { Rng }
+import ../rules/cartridge { Cartridge, Place }
+import ../rules/bank_map { map_bank }
+import ../rules/edits
 import ../rules/layout { Layout }
 import ../rules/piece { Piece, Spot }
-import ../rules/samples { at, code, layout_of, pin }
+import ../rules/samples { art, at, code, layout_of, pin }
 import ../rules/switching { switches }
 import ./pack { pack }
 
@@ -41,4 +44,85 @@ test "four groups with no addresses end in one bank" {
   set_time_limit(120s)
   packed = pack(groups(4, _ => :waiting(none)), :fewest_switches, seed: each(0..3))
   expect packed.is_complete() and switches(packed) == 0 and banks_in_use(packed).size == 1
+}
+
+// Tries one bank's unpinned pieces in each gap of every other, and has the rules judge the result.
+// Returns two banks for which that saves switches.
+pub fn missed_saving(layout: Layout) -> (Int, Int)? {
+  places = Map.of_pairs(layout.pieces.filter_map((id, piece) => (id, try piece.place())))
+  for from in Set.of(places.values().map(place => place.bank)) {
+    movers = layout
+      .ids_where(piece => piece.spot is :packed(place) and place.bank == from)
+      .sorted_by(id => places[id].address)
+    for to in 0..layout.cartridge.bank_count {
+      if to == from { continue }
+      for gap in map_bank(layout, to).spans.filter(span => span.owner is none) {
+        var moved = copy places, next: Int = gap.address
+        fits = movers.all(id => {
+          piece = layout.pieces[id]
+          address = next.ceil_div(piece.alignment) * piece.alignment
+          next = address + piece.size
+          if next > gap.end() { return false }
+          moved[id] = Place { bank: to, address }
+          true
+        })
+
+        if not fits { continue }
+        after = edits.rearranged(layout, moved) catch _ { continue }
+        if switches(after) < switches(layout) { return (from, to) }
+      }
+    }
+  }
+
+  none
+}
+
+// Each bank has a group of routines with their data, and a few calls lead to other banks. There are
+// pins, holes, alignment and fetches, and sometimes a piece that has no room.
+fn clustered_game(edit rng: Rng) -> Layout {
+  hardware = Cartridge { bank_size: 2048, bank_count: 5, fixed_count: rng.below(3) }
+  var pieces = List<Piece>(), routines = List<Int>(), data = List<Int>()
+  for bank in 0..5 {
+    var address = hardware.start(bank)
+    first = pieces.size
+    for id in first..first + 8 + rng.below(18) {
+      (size, alignment) = (1 + rng.below(40), [1, 1, 4, 32][rng.below(4)])
+      address = (address + rng.below(8)).ceil_div(alignment) * alignment
+      spot = if rng.chance(0.02) { pin(bank, address) } else { at(bank, address) }
+      address += size
+      if rng.chance(0.3) {
+        pieces.push(art("p{id}", size, spot, alignment))
+        data.push(id)
+        continue
+      }
+
+      seen = data.filter(it => it >= first or hardware.is_fixed(pieces[it].place()?.bank else 0))
+      used = rng.sample(seen, min(seen.size, rng.below(3)))
+      calls = routines.filter(it => rng.chance(if it >= first { 0.5 } else { 0.004 }))
+      (reads, fetches) = (used[..min(1, used.size)], used[min(1, used.size)..])
+      piece =
+        code("p{id}", size, spot, reads, calls.map(it => (it, 60)), fetches.map(it => (it, 9)))
+      pieces.push(Piece { ..piece, alignment })
+      routines.push(id)
+    }
+  }
+
+  if rng.chance(0.3) { pieces.push(art("extra", 1900 + rng.below(200))) }
+  layout_of(pieces, hardware)
+}
+
+// With few rounds, the search leaves more for the rule to catch.
+test "Pack never ends where moving one bank's pieces into a gap in another would save switches" {
+  set_time_limit(240s)
+  rounds = each<u16>(4, 400)
+  var tempting = 0
+  for seed in 0..60 {
+    var rng = random.new(seed)
+    before = clustered_game(edit rng)
+    if missed_saving(before) is not none { tempting += 1 }
+    after = pack(before, :fewest_switches, seed: seed, rounds: rounds)
+    expect (seed, missed_saving(after)) == (seed, none)
+  }
+
+  expect tempting >= 30
 }

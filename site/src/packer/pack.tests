@@ -4,6 +4,7 @@ import ../rules/generated { any_cartridge, any_edit }
 import ../rules/piece { Piece, Spot }
 import ../rules/samples { art, at, code, layout_of, pin, small, spots, was_at }
 import ../rules/switching { switches }
+import ./merging { missed_saving }
 import ./report { Move, Report }
 
 test "busy callers share a bank, and the rare call is the far one" {
@@ -279,6 +280,7 @@ test "any project, however it came about, is packed and reported on" (seed: u32)
     packed = pack(layout, goal, seed: tries, rounds: 40)
     expect_sound_packing(layout, packed)
     expect_true_report(layout, packed)
+    expect goal == :fewest_moves or missed_saving(packed) is none
     layout = packed
   }
 }
