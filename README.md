@@ -60,6 +60,8 @@ The keys are P to pack, N for a new piece, Escape, and Ctrl+Z and Ctrl+Shift+Z f
    when they did before, and the switches a second are the same.
 10. Where Pack finds room for everything with only the pins' addresses given, Fit in and Pack find
     it too, however many small pieces have to move.
+11. Pack never ends where moving all of one bank's unpinned pieces, in order of address, into a gap
+    in another bank would break no rule and save switches.
 
 You may also notice these:
 
@@ -183,6 +185,9 @@ that Pack or Fit in finds room, or saves any switches.
   - In so tight a game, room is found by luck. Each press packs afresh twice if it has to: as Pack
     would have on that press, and as it does on a page that's just been opened. Some other press may
     be luckier.
+  - Rule 11, on generated games. Pack can still miss a saving that needs a large part of a bank to
+    move without the rest, two banks to trade large groups, or several banks to move at once. A
+    bank's pieces also stay if even one of the unpinned ones can't come along.
   - Pack matches an exhaustive search on 100 small games, and on 100 with fetches. On small games
     with pins and alignment, it misses the fewest switches in about 1 in 1,000.
   - On such games, Fit in moves no others when none has to move. In about 1 in 100 it moves more

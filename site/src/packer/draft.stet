@@ -90,6 +90,22 @@ pub fn Draft.has_room(edit self, puzzle: Puzzle, newcomers: [Int], bank: Int) ->
     or fit_in(puzzle, load.members + newcomers, bank, edit @work) is not none
 }
 
+// Adds the newcomers if they fit, whether in the bank's gaps or by moving what's there.
+pub fn Draft.take_in(edit self, puzzle: Puzzle, newcomers: [Int], bank: Int) -> Bool {
+  members = @loads[bank].members + newcomers
+  if members.sum(at => puzzle.nodes[at].size) > puzzle.cartridge.bank_size { return false }
+  in_gaps = fitting.fit_around(
+    members.map(at => puzzle.nodes[at].item_in(bank)),
+    @loads[bank].addresses(),
+    puzzle.cartridge.start(bank),
+    puzzle.cartridge.end(bank),
+  )
+  fit = fitting.gentler(in_gaps, fit_in(puzzle, members, bank, edit @work)) else return false
+  for at in newcomers { @add(puzzle, at, bank) }
+  @loads[bank].fit = fit
+  true
+}
+
 fn fit_in(puzzle: Puzzle, members: [Int], bank: Int, edit work: Int) -> Fit? {
   work += members.size * (30 + members.size / 8)
   items = members.map(at => puzzle.nodes[at].item_in(bank))
@@ -118,13 +134,22 @@ pub fn Draft.find_addresses(edit self, puzzle: Puzzle) -> Kept? {
   kept
 }
 
+fn Load.addresses(self) -> [Int] {
+  if @fit is some(fit) { fit.addresses } else { panic("the addresses haven't been found") }
+}
+
+pub fn Draft.members_by_address(self, bank: Int) -> List<Int> {
+  load = @loads[bank]
+  slots = List.filled_by(load.members.size, slot => slot)
+  slots.sorted_by(slot => load.addresses()[slot]).map(slot => load.members[slot])
+}
+
 // The places that `find_addresses` found.
 pub fn Draft.places(self, puzzle: Puzzle) -> Map<Id, Place> {
   var places = Map<Id, Place>()
   for bank, load in @loads {
-    fit = load.fit else panic("the addresses haven't been found")
     for slot, at in load.members {
-      places[puzzle.nodes[at].id] = Place { bank, address: fit.addresses[slot] }
+      places[puzzle.nodes[at].id] = Place { bank, address: load.addresses()[slot] }
     }
   }
 

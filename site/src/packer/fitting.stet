@@ -46,6 +46,14 @@ pub fn fit(items: [Item], start: Int, end: Int) -> Fit? {
   fill(pinned, items, by_size)
 }
 
+// Leaves the first items at `addresses`, and puts each of the others in the lowest gap that takes
+// it. So it never fails if those would go into one gap, in order.
+pub fn fit_around(items: [Item], addresses: [Int], start: Int, end: Int) -> Fit? {
+  var strip = Strip { start, end }
+  for at, address in addresses { _ = strip.put(at, items[at], address, is_firm: true) }
+  fill(strip, items, List.filled_by(items.size - addresses.size, i => addresses.size + i))
+}
+
 // Trying everything takes three times as long with each item that isn't pinned.
 const most_to_fit_exactly = 6
 

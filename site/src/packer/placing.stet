@@ -159,7 +159,7 @@ fn with_own_data(draft: Draft, puzzle: Puzzle, at: Int) -> List<Int> {
   bundle
 }
 
-fn keeps_sight(draft: Draft, puzzle: Puzzle, bundle: [Int], bank: Int) -> Bool {
+pub fn keeps_sight(draft: Draft, puzzle: Puzzle, bundle: [Int], bank: Int) -> Bool {
   bundle.all(at => puzzle.nodes[at].partners.all(partner => {
     theirs = draft.banks[partner] else return true
     (running, target) = if puzzle.nodes[at].is_code { (bank, theirs) } else { (theirs, bank) }
@@ -167,7 +167,7 @@ fn keeps_sight(draft: Draft, puzzle: Puzzle, bundle: [Int], bank: Int) -> Bool {
   }))
 }
 
-fn keeps_reach(draft: Draft, puzzle: Puzzle, bundle: [Int], bank: Int) -> Bool {
+pub fn keeps_reach(draft: Draft, puzzle: Puzzle, bundle: [Int], bank: Int) -> Bool {
   bundle.all(at => puzzle.nodes[at].fetch_partners.all(partner => {
     theirs = draft.banks[partner] else return true
     (running, target) = if puzzle.nodes[at].is_code { (bank, theirs) } else { (theirs, bank) }
@@ -194,7 +194,7 @@ pub fn rank_of(
 }
 
 // The far calls and fetches that a waiting piece would make and get in this bank.
-fn far_rate_in(draft: Draft, puzzle: Puzzle, at: Int, bank: Int) -> Int {
+pub fn far_rate_in(draft: Draft, puzzle: Puzzle, at: Int, bank: Int) -> Int {
   puzzle.nodes[at].edges.sum(edge => {
     is_outgoing = edge.from == at
     theirs = draft.banks[if is_outgoing { edge.to } else { edge.from }] else return 0

@@ -10,6 +10,7 @@ import ./clearing { Manner, make_room }
 import ./draft { Draft, Kept }
 import ./renumbering { nearer_home }
 import ./lifting { lift_some }
+import ./merging { merged }
 import ./placing { Goal, place_waiting }
 import ./puzzle { Puzzle }
 
@@ -29,6 +30,7 @@ pub fn propose(layout: Layout, goal: Goal, rounds: Size, seed: Int) -> Map<Id, P
   var best = search(puzzle, goal, rounds, edit rng)
   if best.score.waiting_bytes > 0 and packed_afresh(puzzle, goal, rounds, seed) is some(fresh) {
     best = cycle(fresh, fresh, puzzle, goal, rounds, false, edit rng)
+    best = with_banks_merged(best, puzzle, goal, rounds, edit rng)
   }
 
   best.draft.places(puzzle)
@@ -71,7 +73,25 @@ fn search(puzzle: Puzzle, goal: Goal, rounds: Size, edit rng: Rng) -> Scored {
   }
 
   may_do_better = best.score.waiting_bytes > 0 or (goal == :fewest_moves and best.score.first > 0)
-  if may_do_better { with_room_made(best, puzzle, goal, rounds, edit rng) } else { best }
+  if may_do_better { best = with_room_made(best, puzzle, goal, rounds, edit rng) }
+  with_banks_merged(best, puzzle, goal, rounds, edit rng)
+}
+
+// A merger may open the way to more savings, so the search goes on after each. It has to come last,
+// for Pack to end where there's nothing left to merge.
+fn with_banks_merged(
+  take best: Scored,
+  puzzle: Puzzle,
+  goal: Goal,
+  rounds: Size,
+  edit rng: Rng,
+) -> Scored {
+  while goal == :fewest_switches and merged(best.draft, puzzle) is some(draft) {
+    better = Scored.of(draft, puzzle, goal) else panic("it has addresses")
+    best = cycle(better, better, puzzle, goal, rounds / cycles, false, edit rng)
+  }
+
+  best
 }
 
 // A round lifts too few pieces to make room for a large one among dozens of small ones. So this
