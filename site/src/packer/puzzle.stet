@@ -118,6 +118,7 @@ pub fn Puzzle.is_hopeless(self) -> Bool {
   in_view = (@cartridge.fixed_count + 1) * @cartridge.bank_size
   longest_run = @open_runs.max()
   @nodes.sum(node => node.size) > @cartridge.capacity()
+    or @nodes.count(node => 2 * node.size > @cartridge.bank_size) > @cartridge.bank_count
     or @nodes.any(node => not node.is_pinned and longest_run is some(run) and node.size > run)
     or @nodes.any(
       node => node.is_code and node.size + node.partners.sum(at => @nodes[at].size) > in_view

@@ -105,6 +105,9 @@ fn with_room_made(
 ) -> Scored {
   var lead: Scored? = none, work_left = rounds * work_in_a_round / 2
   may_drop = not puzzle.is_hopeless()
+
+  // A game that already fits has had its long search.
+  rounds_after = if best.score.waiting_bytes > 0 { rounds } else { rounds / cycles }
   for tries in 0..clearing_tries {
     manner = Manner {
       largest_pushed: puzzle.cartridge.bank_size >> (tries % 6),
@@ -121,7 +124,7 @@ fn with_room_made(
     if work_left <= 0 { break }
   }
 
-  cycle(best, lead else return best, puzzle, goal, rounds, may_drop, edit rng)
+  cycle(best, lead else return best, puzzle, goal, rounds_after, may_drop, edit rng)
 }
 
 // Searches on from `current`, and returns `best` unless it finds better.
