@@ -46,3 +46,17 @@ test "a pin that goes in during a packing isn't lost" {
   expect visit.whereabouts(tab) == "Pinned in bank 2 at $0400–$052B"
   expect tab.has_text(css(".toast"), "The project changed while it was being packed")
 }
+
+test "after a level grows among 150 sprites, one press finds it room" {
+  set_time_limit(240s)
+  sprites = List.filled_by(150, i => "graphics sprite{i} 128\n").join("")
+  tab = open_game(
+    "cartridge 4 x 16K fixed 1\ncode engine 12K pinned 0:$0000\nlevel cave 4000\n{sprites}"
+  )
+  pack_with(tab, "Pack")
+  visit.resize(tab, "cave", "15000")
+  pack_with(tab, each("Fit in", "Pack"))
+  expect status(tab).starts_with("Everything fits") and figures(tab)[2] == "19,048"
+  visit.select(tab, "engine")
+  expect visit.whereabouts(tab) == "Pinned in bank 0 at $0000–$2FFF"
+}

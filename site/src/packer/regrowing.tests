@@ -31,6 +31,7 @@ test "a grown level finds room among hundreds of sprites" {
   (count, size, free) = each((150, 128, 19_048), (400, 64, 12_648))
   grown = resized(pack(sprite_game(count, size), :fewest_switches), 1, 15_000)
   after = pack(grown, each(Goal.fewest_moves, Goal.fewest_switches), seed: 1)
+  expect displaced(grown, after).size == fewest_in_the_way(grown, 15_000)
   expect after.is_complete() and after.pieces[0].spot == pin(0, 0)
   expect after.cartridge.capacity() - after.pieces.values().sum(piece => piece.size) == free
 }

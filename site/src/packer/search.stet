@@ -1,6 +1,8 @@
 // Looks for a good packing by lifting a few pieces and placing them again, thousands of times.
 // Early in each cycle it accepts drafts that are a little worse, so that it can get out of dead
 // ends.
+// What that can't reach in small steps is tried afterwards: clearing a large run of bytes, merging
+// two banks, and starting afresh.
 // Nothing here is trusted: its answer is only a proposal, which pack.stet checks.
 import random { Rng }
 import ../rules/cartridge { Place }
@@ -8,11 +10,11 @@ import ../rules/layout { Layout }
 import ../rules/piece { Id }
 import ./clearing { Manner, make_room }
 import ./draft { Draft, Kept }
-import ./renumbering { nearer_home }
 import ./lifting { lift_some }
 import ./merging { merged }
 import ./placing { Goal, place_waiting }
 import ./puzzle { Puzzle }
+import ./renumbering { nearer_home }
 
 const cycles = 4
 const typical_lift = 8.0
@@ -21,7 +23,10 @@ const typical_lift = 8.0
 // fewer rounds and not a longer wait. A clock would do that too, but its answers wouldn't repeat.
 const work_in_a_round = 4000
 
+// Each try at making room halves the size of the pieces that it may push out. After `halvings` of
+// them it starts over, and leaves more to chance.
 const clearing_tries = 24
+const halvings = 6
 
 pub fn propose(layout: Layout, goal: Goal, rounds: Size, seed: Int) -> Map<Id, Place>? {
   if layout.pieces.is_empty() { return none }
@@ -110,8 +115,8 @@ fn with_room_made(
   rounds_after = if best.score.waiting_bytes > 0 { rounds } else { rounds / cycles }
   for tries in 0..clearing_tries {
     manner = Manner {
-      largest_pushed: puzzle.cartridge.bank_size >> (tries % 6),
-      noise: F64(tries / 6),
+      largest_pushed: puzzle.cartridge.bank_size >> (tries % halvings),
+      noise: F64(tries / halvings),
       most_work: work_left,
     }
 
