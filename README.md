@@ -135,7 +135,7 @@ You may also notice these:
 
 The proofs are about the layout, and the changes that are made to it. Reading what you type, handing
 it to the right change, and drawing, copying or saving the result are only tested. Nothing proves
-that Pack or Fit in finds room, or saves any switches.
+that Pack or Fit in finds room, or saves any switches, so rules 10 and 11 are only tested.
 
 - Every layout keeps rules 1, 3 and 7, wherever it came from. So no two pieces share a byte of the
   ROM image. Once nothing waits, running code never finds what it reads switched out, and a fetch
@@ -161,6 +161,8 @@ that Pack or Fit in finds room, or saves any switches.
   order and size, the fixed banks, and all about a piece but its bank's number. Nothing moves in or
   below a pin's bank. An empty switchable bank only stays if it's the only switchable one, or is
   below a pin.
+- A form's entry for a piece of code is refused if it holds text that hasn't been chosen. That the
+  entry has what the fields show is only tested.
 - The list of moves has each piece that moved, and no other. A waiting piece that goes back to its
   last place doesn't count as moved.
 
@@ -195,6 +197,8 @@ that Pack or Fit in finds room, or saves any switches.
   - On such games with one fixed bank, Pack misses about 2 in 1,000 with fetches and 4 without,
     and Fit in misses about 4 in 1,000 with fetches and 18 without.
   - Beside a piece that has no room, the others are packed about as well, in twice the time.
+    Where it isn't plain from the sizes that there's no room, giving up takes about four times
+    as long as that, since the game is packed afresh too.
   - Of two games of 384 pieces, one stays under a limit on its switches, and the other is packed as
     well as the layout that it was planned for. So is a game of 376 pieces with fetches.
 - That generated projects read back the same, with their pins, from their text, from storage and
@@ -202,6 +206,8 @@ that Pack or Fit in finds room, or saves any switches.
 - What the page says of a drop, including how many banks went and why any stayed.
 - That a project saved before there were fetches still opens.
 - Undo, two tabs at once, and all that the page draws, copies and downloads.
+- That a whole name and Enter never chooses another piece, and that a drag's outline and its drop
+  stay under the pointer through scrolling and resizing.
 - That each dialog can be used from the keyboard, keeps its typing, and spares another tab's change.
 
 ## The code
