@@ -192,10 +192,10 @@ that Pack or Fit in finds room, or saves any switches, so rules 10 and 11 are on
     bank's pieces also stay if even one of the unpinned ones can't come along.
   - Pack matches an exhaustive search on 100 small games, and on 100 with fetches. On small games
     with pins and alignment, it misses the fewest switches in about 1 in 1,000.
-  - On such games, Fit in moves no others when none has to move. In about 1 in 100 it moves more
+  - On such games, Fit in moves no others when none has to move. In about 1 in 150 it moves more
     others than it must, and in as many again it misses the best of the ties.
   - On such games with one fixed bank, Pack misses about 2 in 1,000 with fetches and 4 without,
-    and Fit in misses about 4 in 1,000 with fetches and 18 without.
+    and Fit in misses about 4 in 1,000 with fetches and up to 18 without.
   - Beside a piece that has no room, the others are packed about as well, in twice the time.
     Where it isn't plain from the sizes that there's no room, giving up takes about four times
     as long as that, since the game is packed afresh too.
