@@ -128,6 +128,9 @@ You may also notice these:
 - Hand-edited storage that lists a read or a call twice is accepted, though a repeated call has to
   be taken out of the project's text before that can be saved. Until then it counts as two calls.
 - With no piece selected, only the 60 costliest calls and fetches have wires.
+- Undo keeps the last 200 steps.
+- If a line of the project's text has more than one `align`, the last one wins.
+- On a touch screen, a finger that rests on a piece pins it, even if the finger never moves.
 
 ## What's proved, and what's tested
 
