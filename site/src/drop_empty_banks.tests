@@ -1,6 +1,8 @@
 // Drop empty banks, from the Project menu.
 import test_tabs { BrowserTab, css, open_tab, wait }
-import ./visit { figures, open_game, saved_game, select, status, whereabouts }
+import ./visit {
+  figures, has_toast, open_game, open_project_text, saved_game, select, status, whereabouts,
+}
 import ./words/placement_table { Format }
 import ./words/project_text
 
@@ -36,14 +38,9 @@ const closed_game = """
 
   """
 
-fn drop_banks(tab: BrowserTab) {
-  tab.click("Project")
-  tab.click("Drop empty banks")
-}
+fn drop_banks(tab: BrowserTab) { visit.choose_from_menu(tab, "Drop empty banks") }
 
 fn is_saved_as(tab: BrowserTab, text: Str) -> Bool { saved_game(tab) == project_text.read(text) }
-
-fn has_toast(tab: BrowserTab, text: Str) -> Bool { tab.has_text(css(".toast"), text) }
 
 test "the empty banks go, and the board, the figures, the moves and the text follow" {
   set_time_limit(120s)
@@ -59,8 +56,7 @@ test "the empty banks go, and the board, the figures, the moves and the text fol
   expect tab.texts(css("tbody td:nth-child(5)")) == ["0", "2", "1", "2", "3"]
   expect tab.texts(css("#moves li"))
     == ["mixer 5:$0400 → 2:$0400", "waltz 5:$0500 → 2:$0500", "tiles 7:$0600 → 3:$0600"]
-  tab.click("Project")
-  tab.click("Edit, open or save as text…")
+  open_project_text(tab)
   expect tab.value("Project text") == closed_game
 }
 

@@ -1,5 +1,5 @@
 import test_tabs { css, wait }
-import ./visit { figures, open_game, pack_with, status }
+import ./visit { figures, has_toast, open_game, pack_with, status }
 
 with test_tabs
 
@@ -44,7 +44,7 @@ test "a pin that goes in during a packing isn't lost" {
   tab.click("Pin here")
   wait(1s)
   expect visit.whereabouts(tab) == "Pinned in bank 2 at $0400–$052B"
-  expect tab.has_text(css(".toast"), "The project changed while it was being packed")
+  expect has_toast(tab, "The project changed while it was being packed")
 }
 
 test "after a level grows among 150 sprites, one press finds it room" {

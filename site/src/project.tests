@@ -1,5 +1,7 @@
 import test_tabs { BrowserTab, css, open_tab }
-import ./visit { figures, open_game, pack_with, problem, resize, select, status, whereabouts }
+import ./visit {
+  figures, open_game, open_project_text, pack_with, problem, resize, select, status, whereabouts,
+}
 
 with test_tabs
 
@@ -143,8 +145,7 @@ test "a form that missed another tab's pin says so, and can then be saved" {
 test "text doesn't replace a change that this tab missed without a warning" {
   set_time_limit(120s)
   tab = open_game()
-  tab.click("Project")
-  tab.click("Edit, open or save as text…")
+  open_project_text(tab)
   tab.type("Project text", visit.tiny_game.replace("song", "tune"))
   miss_a_pin(tab)
   tab.click("Save")

@@ -86,3 +86,17 @@ pub fn resize(tab: BrowserTab, name: Str, size: Str) {
   tab.type("New size", size)
   tab.click("Resize")
 }
+
+pub fn edit_piece(tab: BrowserTab, name: Str) {
+  select(tab, name)
+  tab.click("Edit")
+}
+
+pub fn choose_from_menu(tab: BrowserTab, item: Str) {
+  tab.click("Project")
+  tab.click(item)
+}
+
+pub fn open_project_text(tab: BrowserTab) { choose_from_menu(tab, "Edit, open or save as text…") }
+
+pub fn has_toast(tab: BrowserTab, text: Str) -> Bool { tab.has_text(css(".toast"), text) }

@@ -1,5 +1,8 @@
 import test_tabs { BrowserTab, css, open_tab }
-import ../visit { figures, open_game, pack_with, problem, resize, select, status, whereabouts }
+import ../visit {
+  figures, open_game, open_project_text, pack_with, problem, resize, select, status, tiny_game,
+  whereabouts,
+}
 
 with test_tabs
 
@@ -103,8 +106,7 @@ test "a piece returns to its bank once that's back" {
 test "a piece that the text puts past the last bank waits, and is packed" {
   set_time_limit(120s)
   tab = open_game(snug_game)
-  tab.click("Project")
-  tab.click("Edit, open or save as text…")
+  open_project_text(tab)
   tab.type("Project text", snug_game.replace("at 3:", "at 200:"))
   tab.click("Save")
   expect tab.texts(css("#shelf li")) == ["physics needs 624 bytes."]
@@ -132,4 +134,27 @@ test "an open form can't take away the banks that another tab has added" {
   first.click("Save")
   expect second.count(css(".bank")) == 8
   expect problem(first) == "The cartridge was changed in another tab. Cancel, and edit it again."
+}
+
+test "more banks make room for a game that has outgrown its cartridge" {
+  set_time_limit(120s)
+  tab = open_game("{tiny_game}level a 1K\nlevel b 1K")
+  pack_with(tab, "Fit in")
+  expect status(tab).starts_with("No room was found for 1 piece.")
+  tab.click("4 × 1K banks")
+  tab.type("Number of banks", "5")
+  expect tab.texts(css("#memory-map"))
+    == ["5K in all, with 4 switchable banks at $0400–$07FF. $0000–$03FF is always visible."]
+  tab.click("Save")
+  pack_with(tab, "Fit in")
+  expect figures(tab)[..3] == ["142", "4,260", "860"]
+}
+
+test "a cartridge that would shift a pin is refused" {
+  tab = open_game(tiny_game.replace("400 at 2", "400 pinned 2"))
+  tab.click("4 × 1K banks")
+  tab.type("Bank size", "2048")
+  tab.click("Save")
+  expect problem(tab)
+    == "song (pinned at 2:$0600) would be outside its bank, which covers $0800–$0FFF."
 }

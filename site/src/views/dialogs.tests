@@ -1,6 +1,6 @@
 // What has to be true of every form.
 import test_tabs { BrowserTab, css, role }
-import ../visit { open_game, select }
+import ../visit { edit_piece, open_game, open_project_text }
 import ../words/project_text
 
 with test_tabs
@@ -18,15 +18,9 @@ const samples: List<Sample> = [
 fn open_form(tab: BrowserTab, form: Subject) {
   match form {
     :new_piece => tab.click("Add piece")
-    :piece(id) => {
-      select(tab, project_text.read(visit.tiny_game).pieces[id].name)
-      tab.click("Edit")
-    }
+    :piece(id) => edit_piece(tab, project_text.read(visit.tiny_game).pieces[id].name)
     :cartridge => tab.click("4 × 1K banks")
-    :text => {
-      tab.click("Project")
-      tab.click("Edit, open or save as text…")
-    }
+    :text => open_project_text(tab)
   }
 }
 

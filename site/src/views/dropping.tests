@@ -1,7 +1,7 @@
 import random
 import test_tabs { BoundingBox, BrowserTab, css, wait }
 import ../rules/samples { at, pin, spots }
-import ../visit { figures, open_game, whereabouts }
+import ../visit { figures, has_toast, open_game, whereabouts }
 import ../words/entries
 
 with test_tabs
@@ -47,7 +47,7 @@ test "nothing can be dropped on a pin, and a pin can't be dragged" {
   (name, bank, reason) = each(("song", 0, "would overlap"), ("font", 3, "font is pinned."))
   tab = hold_over(name, bank, 150)
   tab.pointer_up()
-  expect tab.has_text(css(".toast"), reason) and tab.is_disabled("Undo")
+  expect has_toast(tab, reason) and tab.is_disabled("Undo")
 }
 
 test "Escape, or letting go off the board, leaves the piece where it was" {

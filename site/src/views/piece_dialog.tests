@@ -1,6 +1,8 @@
 import random
 import test_tabs { BrowserTab, css, open_tab, role }
-import ../visit { figures, music_game, open_game, pack_with, problem, select, whereabouts }
+import ../visit {
+  edit_piece, figures, has_toast, music_game, open_game, pack_with, problem, select, whereabouts,
+}
 import ../words/project_text
 
 with test_tabs
@@ -8,11 +10,6 @@ with test_tabs
 fn pick(tab: BrowserTab, field: Str, name: Str) {
   tab.type(role(:field, field), name)
   tab.click(role(:option, name))
-}
-
-fn edit_piece(tab: BrowserTab, name: Str) {
-  select(tab, name)
-  tab.click("Edit")
 }
 
 test "new code waits, and is then placed with the data that it reads" {
@@ -369,5 +366,5 @@ test "Enter on the name of a piece that can't go in the field says so" {
   tab = editing_loader("{cave_game}code cave_loader 10")
   tab.type(role(:field, "Calls"), "cave")
   tab.press("enter")
-  expect chips(tab, "Calls").is_empty() and tab.has_text(css(".toast"), "cave can't go in Calls.")
+  expect chips(tab, "Calls").is_empty() and has_toast(tab, "cave can't go in Calls.")
 }
