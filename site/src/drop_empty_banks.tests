@@ -201,3 +201,25 @@ test "a pin with a long name doesn't widen the page" {
   expect status(tab).contains("level_2_") and has_toast(tab, "level_2_")
   expect not tab.overflows_horizontally(css("html, #status, .toast"))
 }
+
+test "a drop's report replaces a packing's, and comes back with Redo" {
+  set_time_limit(120s)
+  tab = open_game("""
+    cartridge 4 x 1K fixed 0
+    code a 100 pinned 0:$0000
+      calls b 30
+    code b 100 at 1:$0000
+    music song 1000 at 3:$0000
+    """)
+  visit.pack_with(tab, "Pack")
+  expect status(tab) == "Switches fell from 60 to 0 a second. 1 piece moved."
+
+  (dropped, move) = ("2 empty banks were dropped. 1 piece moved.", "song 3:$0000 → 1:$0000")
+  drop_banks(tab)
+  expect status(tab) == dropped and tab.texts(css("#moves li")) == [move]
+  tab.click("Undo")
+  expect status(tab) == "Everything fits, and no call switches banks."
+  expect tab.count(css("#moves")) == 0
+  tab.click("Redo")
+  expect status(tab) == dropped and tab.texts(css("#moves li")) == [move]
+}

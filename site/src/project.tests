@@ -152,3 +152,30 @@ test "text doesn't replace a change that this tab missed without a warning" {
   expect problem(tab).starts_with("The project has changed")
   expect_missed_pin(tab)
 }
+
+test "Undo goes back 200 steps" {
+  set_time_limit(240s)
+  tab = open_game("cartridge 2 x 1K fixed 1\ndata x 1 at 0:$0000")
+  select(tab, "x")
+  for size in 2..=202 {
+    tab.type("New size", "{size}")
+    tab.press("enter")
+  }
+
+  for _ in 0..200 { tab.click("Undo") }
+  expect tab.is_disabled("Undo") and visit.saved_game(tab).pieces[0].size == 2
+}
+
+test "a saved project that can't be read is set aside by the next change" {
+  set_time_limit(120s)
+  cut_short = `{"layout":`
+  tab = open_tab("/")
+  tab.store(:local, "project", cut_short)
+  tab.reload()
+  expect figures(tab)[1] == "49,764"
+  expect status(tab) == "The saved project couldn't be read, so this is the example."
+  select(tab, "attic_map")
+  tab.click("Pin here")
+  expect status(tab).starts_with("Everything fits.")
+  expect tab.stored(:local, "project.unread") == cut_short
+}

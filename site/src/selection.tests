@@ -37,3 +37,27 @@ test "a bank's details account for every byte" {
   expect tab.texts(css("#spans li"))
     == ["$0400 physics 300", "$052C free 212", "$0600 song 400", "$0790 free 112"]
 }
+
+test "code that calls itself is listed at both ends, and a waiting piece has no wire" {
+  set_time_limit(120s)
+  tab = open_game("""
+    cartridge 4 x 1K fixed 1
+    code a 10 at 1:$0400
+      reads d
+      calls a 3
+      calls b 5
+      fetches e 7
+    code b 10 at 0:$0000
+      calls a 2
+    data d 10 at 1:$0410
+    data e 10
+    """)
+  visit.select(tab, "a")
+  expect tab.texts(css(".links h3")) == ["Reads", "Calls", "Called by", "Fetches"]
+  expect tab.texts(css("[data-relation=reads] li")) == ["d bank 1"]
+  expect tab.texts(css("[data-relation=calls] li")) == ["a 3/s · bank 1", "b 5/s · bank 0"]
+  expect tab.texts(css("[data-relation=called_by] li")) == ["a 3/s · bank 1", "b 2/s · bank 0"]
+  expect tab.texts(css("[data-relation=fetches] li")) == ["e 7/s · waiting"]
+  expect visit.figures(tab)[0] == "4" and tab.count(css(".wire")) == 5
+  expect ["reading", "near", "far"].map(kind => tab.count(css(".wire.wire-{kind}"))) == [1, 3, 1]
+}

@@ -65,10 +65,14 @@ pub fn figures(tab: BrowserTab) -> List<Text> { tab.texts(css(".figures dd")) }
 
 pub fn status(tab: BrowserTab) -> Text { tab.texts(css("#status")).join("") }
 
+pub fn wait_for_packing(tab: BrowserTab) {
+  expect becomes_true(60s, () => not status(tab).starts_with("Trying"))
+}
+
 // Presses one of the buttons that pack, and waits for the result.
 pub fn pack_with(tab: BrowserTab, button: Str) {
   tab.click(button)
-  expect becomes_true(60s, () => not status(tab).starts_with("Trying"))
+  wait_for_packing(tab)
 }
 
 // This uses the keyboard, since a click may begin a drag, which only a real browser can follow.

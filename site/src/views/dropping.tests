@@ -137,3 +137,14 @@ test "scrolling that leaves the pointer between two rows changes nothing" {
   tab.pointer_up()
   expect tab.count(css(".landing")) == 0 and tab.is_disabled("Undo")
 }
+
+test "a finger that rests on a piece pins it" {
+  set_time_limit(120s)
+  tab = test_tabs.open_blank_tab()
+  tab.add_touch_screen()
+  tab.visit("/")
+  tab.finger_down(css("[data-piece=belfry_map]"), 20, 10)
+  wait(1s)
+  tab.finger_up()
+  expect whereabouts(tab) == "Pinned in bank 1 at $2000–$27BB"
+}

@@ -244,6 +244,24 @@ test "text in any link's field stops Save and Enter, until it's cleared or only 
   expect tab.count(css("dialog")) == 0 and tab.is_enabled("Undo")
 }
 
+test "each field with text left in it is named, and none stops a piece that's no longer code" {
+  set_time_limit(120s)
+  tab = editing_loader(
+    "cartridge 4 x 1K fixed 1\ncode loader 100 at 1:$0400\nlevel cave 500 at 2:$0400"
+  )
+  tab.type(role(:field, "Fetches"), "zz")
+  tab.type(role(:field, "Reads"), "cav")
+  tab.press_in("Save", "enter")
+  expect problem(tab)
+    == "Reads still has “cav” typed in. Fetches still has “zz” typed in. Choose a piece, or clear it."
+
+  tab.type("Kind", "music")
+  tab.press_in("Save", "enter")
+  expect tab.count(css("dialog")) == 0
+  expect project_text.write(visit.saved_game(tab))
+    .ends_with("\nmusic loader 100 at 1:$0400\nlevel cave 500 at 2:$0400\n")
+}
+
 test "Escape keeps a name that's left in Reads, and Cancel drops it" {
   set_time_limit(120s)
   tab = editing_loader()

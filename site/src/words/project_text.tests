@@ -129,3 +129,8 @@ test "a fetch that the text puts out of reach lifts one piece, unless both are p
   expect failure_of(apart.replace("00 at", "00 pinned"))
     == "mixer (pinned at 2:$0400) would switch itself out to fetch waltz (pinned at 3:$0500)."
 }
+
+test "the last align on a line wins" {
+  hardware = "cartridge 2 x 1K fixed 1\n\n"
+  expect write(read("{hardware}data x 5 align 256 align 1")) == "{hardware}data x 5\n"
+}
