@@ -1,11 +1,12 @@
-import random { Rng }
+import random
 import ../rules/cartridge { Cartridge, Place }
 import ../rules/bank_map { map_bank }
 import ../rules/edits
 import ../rules/layout { Layout }
-import ../rules/piece { Piece, Spot }
-import ../rules/samples { art, at, code, layout_of, pin }
+import ../rules/piece { Spot }
+import ../rules/samples { at, code, layout_of, pin }
 import ../rules/switching { switches }
+import ./games { clustered_game }
 import ./pack { pack }
 
 const roomy = Cartridge { bank_size: 16384, bank_count: 4, fixed_count: 0 }
@@ -75,40 +76,6 @@ pub fn missed_saving(layout: Layout) -> (Int, Int)? {
   }
 
   none
-}
-
-// Each bank has a group of routines with their data, and a few calls lead to other banks. There are
-// pins, holes, alignment and fetches, and sometimes a piece that has no room.
-fn clustered_game(edit rng: Rng) -> Layout {
-  hardware = Cartridge { bank_size: 2048, bank_count: 5, fixed_count: rng.below(3) }
-  var pieces = List<Piece>(), routines = List<Int>(), data = List<Int>()
-  for bank in 0..5 {
-    var address = hardware.start(bank)
-    first = pieces.size
-    for id in first..first + 8 + rng.below(18) {
-      (size, alignment) = (1 + rng.below(40), [1, 1, 4, 32][rng.below(4)])
-      address = (address + rng.below(8)).ceil_div(alignment) * alignment
-      spot = if rng.chance(0.02) { pin(bank, address) } else { at(bank, address) }
-      address += size
-      if rng.chance(0.3) {
-        pieces.push(art("p{id}", size, spot, alignment))
-        data.push(id)
-        continue
-      }
-
-      seen = data.filter(it => it >= first or hardware.is_fixed(pieces[it].place()?.bank else 0))
-      used = rng.sample(seen, min(seen.size, rng.below(3)))
-      calls = routines.filter(it => rng.chance(if it >= first { 0.5 } else { 0.004 }))
-      (reads, fetches) = (used[..min(1, used.size)], used[min(1, used.size)..])
-      piece =
-        code("p{id}", size, spot, reads, calls.map(it => (it, 60)), fetches.map(it => (it, 9)))
-      pieces.push(Piece { ..piece, alignment })
-      routines.push(id)
-    }
-  }
-
-  if rng.chance(0.3) { pieces.push(art("extra", 1900 + rng.below(200))) }
-  layout_of(pieces, hardware)
 }
 
 // With few rounds, the search leaves more for the rule to catch.

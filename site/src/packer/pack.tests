@@ -4,6 +4,9 @@ import ../rules/generated { any_cartridge, any_edit }
 import ../rules/piece { Piece, Spot }
 import ../rules/samples { art, at, code, layout_of, pin, small, spots, was_at }
 import ../rules/switching { switches }
+import ./games {
+  large_game, planned_game, planned_game_with_fetches, resized, small_game, with_only_pins,
+}
 import ./merging { missed_saving }
 import ./report { Move, Report }
 
@@ -110,23 +113,6 @@ test "a loader moves into the fixed bank and out again, as calls to it outweigh 
 
 test "there may be nothing to pack" {
   expect pack(layout_of([]), :fewest_switches) == layout_of([])
-}
-
-// Four pieces of code and three of data, with links at random.
-fn small_game(seed: Int, has_fetches: Bool) -> Layout {
-  var rng = random.new(seed)
-  pieces = List.filled_by(7, id => {
-    size = 50 + rng.below(600)
-    if id >= 4 { return art("p{id}", size) }
-    reads = [4, 5, 6].filter(_ => rng.chance(0.3))
-    calls = [0, 1, 2, 3].filter(_ => rng.chance(0.5)).map(it => (it, 1 + rng.below(99)))
-    fetches = [4, 5, 6]
-      .filter(it => has_fetches and not reads.has(it) and rng.chance(0.4))
-      .map(it => (it, 1 + rng.below(99)))
-    code("p{id}", size, reads: reads, calls: calls, fetches: fetches)
-  })
-
-  layout_of(pieces, Cartridge { bank_size: 1024, bank_count: 3, fixed_count: rng.below(3) })
 }
 
 // Tries every bank for every piece. It's none if no way keeps the rules.
@@ -285,19 +271,6 @@ test "any project, however it came about, is packed and reported on" (seed: u32)
   }
 }
 
-// Each scene is a piece of code with two pieces of data. Together they fill most of the cartridge.
-pub fn large_game(scenes: Int) -> Layout {
-  var rng = random.new(scenes)
-  pieces = List.filled_by(3 * scenes, id => {
-    size = 100 + rng.below(1000)
-    if id >= scenes { return art("p{id}", size, alignment: 16.pow(rng.below(3))) }
-    calls = [1, 2, 5].map(step => ((id + step) % scenes, 3.pow(rng.below(6))))
-    code("p{id}", size, reads: [scenes + id, 2 * scenes + id], calls: calls)
-  })
-
-  layout_of(pieces, Cartridge { bank_size: 8192, bank_count: scenes / 4, fixed_count: 1 })
-}
-
 test "a game of 384 pieces is packed, and then takes a larger level with few moves" {
   set_time_limit(120s)
   packed = pack(large_game(128), :fewest_switches)
@@ -307,8 +280,7 @@ test "a game of 384 pieces is packed, and then takes a larger level with few mov
   // 48,720 if every call were far.
   expect switches(packed) <= 15_800
 
-  level = packed.pieces[200]
-  grown = edits.with_piece(packed, 200, Piece { ..level, size: level.size + 900 })
+  grown = resized(packed, 200, packed.pieces[200].size + 900)
   expect not grown.is_complete()
   repacked = pack(grown, :fewest_moves)
   expect repacked.is_complete()
@@ -317,38 +289,10 @@ test "a game of 384 pieces is packed, and then takes a larger level with few mov
     <= 1
 }
 
-// A good layout, made by hand. Each switchable bank has four pieces of code that call each other
-// often, and their data. Calls between banks are rare.
-fn planned_game(banks: Int) -> Layout {
-  var rng = random.new(banks), pieces = List<Piece>()
-  for bank in 1..=banks {
-    first = pieces.size
-    var address = 8192
-    for slot in 0..12 {
-      (id, size) = (first + slot, 560 + rng.below(120))
-      if slot < 4 {
-        neighbor = (first + (slot + 1) % 4, 20 + rng.below(200))
-        stranger = ((id + 12 * (1 + rng.below(banks - 1))) % (12 * banks), 1 + rng.below(9))
-        pieces.push(code("p{id}", size, at(bank, address), [id + 4, id + 8], [neighbor, stranger]))
-      } else {
-        pieces.push(art("p{id}", size, at(bank, address)))
-      }
-
-      address += size
-    }
-  }
-
-  layout_of(pieces, Cartridge { bank_size: 8192, bank_count: banks + 1, fixed_count: 1 })
-}
-
 test "384 pieces with no places are packed as well as the plan that they were made for" {
   set_time_limit(120s)
   plan = planned_game(32)
-  unplaced = layout_of(
-    plan.pieces.map((_, piece) => Piece { ..piece, spot: :waiting(none) }),
-    plan.cartridge,
-  )
-  packed = pack(unplaced, :fewest_switches, seed: each(0..2))
+  packed = pack(with_only_pins(plan), :fewest_switches, seed: each(0..2))
   expect packed.is_complete() and switches(packed) <= switches(plan)
 }
 
@@ -368,43 +312,10 @@ test "a crowded bank or an overfull cartridge doesn't keep the search going" {
   expect 0 < pack(overfull, :fewest_switches, rounds: 4000).waiting().size < 350
 }
 
-// Each switchable bank has a loader and the eleven pieces that it fetches. Four players fill the
-// fixed bank, and fetch from all over.
-fn planned_game_with_fetches(banks: Int) -> Layout {
-  var rng = random.new(banks), pieces = List<Piece>()
-  for bank in 1..=banks {
-    var address = 8192
-    for slot in 0..12 {
-      (id, size) = (pieces.size, 580 + rng.below(90))
-      if slot == 0 {
-        stranger = ((id + 12 * (1 + rng.below(banks - 1))) % (12 * banks), 1 + rng.below(9))
-        fetches = List.filled_by(11, i => (id + 1 + i, 1 + rng.below(60)))
-        pieces.push(code("p{id}", size, at(bank, address), calls: [stranger], fetches: fetches))
-      } else {
-        pieces.push(art("p{id}", size, at(bank, address)))
-      }
-
-      address += size
-    }
-  }
-
-  data = List.filled_by(pieces.size, id => id).filter(id => id % 12 != 0)
-  for i in 0..4 {
-    fetches = data.filter(_ => rng.chance(0.3)).map(id => (id, 1 + rng.below(5)))
-    pieces.push(code("player{i}", 2000, at(0, 2000 * i), fetches: fetches))
-  }
-
-  layout_of(pieces, Cartridge { bank_size: 8192, bank_count: banks + 1, fixed_count: 1 })
-}
-
 test "376 pieces with fetches are packed as well as their plan, and Fit in returns them to it" {
   set_time_limit(120s)
   plan = planned_game_with_fetches(31)
-  unplaced = layout_of(
-    plan.pieces.map((_, piece) => Piece { ..piece, spot: :waiting(none) }),
-    plan.cartridge,
-  )
-  packed = pack(unplaced, :fewest_switches, seed: each(0..2))
+  packed = pack(with_only_pins(plan), :fewest_switches, seed: each(0..2))
   expect packed.is_complete() and switches(packed) <= switches(plan)
 
   halved = edits.with_cartridge(plan, Cartridge { ..plan.cartridge, bank_count: 17 })

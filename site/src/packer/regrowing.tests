@@ -1,29 +1,17 @@
 // Finding room for a piece that has grown, when many others are in its way.
-import random { Rng }
-import ./pack { pack }
-import ./placing { Goal }
+import random
 import ../rules/cartridge { Cartridge }
-import ../rules/edits
 import ../rules/layout { Layout }
 import ../rules/piece { Piece }
-import ../rules/samples { art, at, code, layout_of, pin }
-
-fn resized(layout: Layout, id: Int, size: Int) -> Layout {
-  edits.with_piece(layout, id, Piece { ..layout.pieces[id], size })
-}
+import ../rules/samples { art, at, layout_of, pin }
+import ./games { crowded_plan, outgrown, resized, sprite_game, tight_game, with_only_pins }
+import ./pack { pack }
+import ./placing { Goal }
 
 // The pieces that were placed, and are now somewhere else.
 fn displaced(before: Layout, after: Layout) -> List<Int> {
   before.pieces.keys()
     .filter(id => not before.pieces[id].is_waiting() and after.pieces[id] != before.pieces[id])
-}
-
-fn sprite_game(count: Int, size: Int) -> Layout {
-  layout_of(
-    [code("engine", 12288, pin(0, 0)), art("cave", 4000)]
-      + List.filled_by(count, i => art("sprite{i}", size)),
-    Cartridge { bank_size: 16384, bank_count: 4, fixed_count: 1 },
-  )
 }
 
 test "a grown level finds room among hundreds of sprites" {
@@ -50,88 +38,6 @@ test "a level that needs a whole bank moves just that bank's pieces" {
   expect after.is_complete()
   bank = after.pieces[3 * count].place()?.bank
   expect displaced(before, after) == before.ids_where(piece => piece.place()?.bank == bank)
-}
-
-// A game that's known to fit, with each bank `percent` full of small pieces and perhaps one large
-// level. A few are aligned or pinned, and a few are code with links.
-fn crowded_plan(edit rng: Rng, percent: Int) -> Layout {
-  hardware = Cartridge { bank_size: 2048, bank_count: 3 + rng.below(3), fixed_count: rng.below(2) }
-  var pieces = List<Piece>()
-  for bank in 0..hardware.bank_count {
-    (start, end) = (hardware.start(bank), hardware.start(bank) + 2048 * percent / 100)
-    var address = start
-    if bank == 1 or rng.chance(0.3) {
-      size = (end - start) * (60 + rng.below(41)) / 100
-      pieces.push(Piece { ..art("p{pieces.size}", size, at(bank, start)), kind: :level })
-      address += size
-    }
-
-    while address < end {
-      size = min(end - address, 8 + rng.below(50))
-      spot = if rng.chance(0.01) { pin(bank, address) } else { at(bank, address) }
-      alignment = if address % 8 == 0 and rng.chance(0.5) { 8 } else { 1 }
-      seen = List
-        .filled_by(pieces.size, id => id)
-        .filter(
-          id => not pieces[id].is_code()
-            and pieces[id].place() is some(place)
-            and hardware.sees(bank, place.bank)
-        )
-      pieces.push(
-        if seen.size >= 2 and rng.chance(0.15) {
-          targets = rng.sample(seen, 2)
-          fetches = if rng.chance(0.2) { List.filled(1, (targets[1], 5)) } else { [] }
-          code("p{pieces.size}", size, spot, reads: [targets[0]], fetches: fetches)
-        } else {
-          art("p{pieces.size}", size, spot, alignment)
-        }
-      )
-      address += size
-    }
-  }
-
-  layout_of(pieces, hardware)
-}
-
-fn with_only_pins(layout: Layout) -> Layout {
-  layout_of(
-    layout.pieces.map((_, piece) => if piece.is_pinned() {
-      piece
-    } else {
-      Piece { ..piece, spot: :waiting(none) }
-    }),
-    layout.cartridge,
-  )
-}
-
-// The plan's game, as it was packed when its levels were small, and with them grown since.
-fn outgrown(plan: Layout, rounds: u16) -> Layout {
-  levels = plan.ids_where(piece => piece.kind == :level)
-  var layout = with_only_pins(plan)
-  for id in levels { layout = resized(layout, id, 100) }
-  layout = pack(layout, :fewest_switches, rounds: rounds)
-  for id in levels { layout = resized(layout, id, plan.pieces[id].size) }
-  layout
-}
-
-// Six banks that are nearly full, which the search only solves with luck. Most
-// of the pieces have been put in other banks than the plan's.
-fn tight_game(edit rng: Rng) -> Layout {
-  var sizes = List<Int>()
-  for _ in 0..6 {
-    (first, second) = (200 + rng.below(200), 200 + rng.below(200))
-    sizes.extend([first, second, 1024 - first - second - rng.below(40)])
-  }
-
-  rng.shuffle(edit sizes)
-  var used = [0; 6]
-  pieces = List.filled_by(sizes.size, id => {
-    bank = used.find_where(bytes => bytes + sizes[id] <= 1024) else return art("p{id}", sizes[id])
-    used[bank] += sizes[id]
-    art("p{id}", sizes[id], at(bank, used[bank] - sizes[id]))
-  })
-
-  layout_of(pieces, Cartridge { bank_size: 1024, bank_count: 6, fixed_count: 0 })
 }
 
 test "where packing afresh finds room for everything, so do Fit in and Pack" {

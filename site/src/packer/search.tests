@@ -1,58 +1,9 @@
-import ../rules/cartridge { Cartridge }
 import ../rules/edits
-import ../rules/piece { Piece }
-import ../rules/samples { art, at, code, layout_of, pin }
+import ../rules/samples { art }
 import ../rules/switching { switches }
 import ./exhaustive { Cost, possible_costs }
+import ./games { outgrown_game, scattered_game }
 import ./pack { pack }
-
-// Three pieces of code and four of data, on three banks. Some are aligned, and all are dropped at
-// random places, where some are pinned. A game with fetches has one fixed bank, which leaves both
-// kinds of bank to choose from.
-fn scattered_game(edit rng: Rng, has_fetches: Bool) -> Layout {
-  fixed_count = if has_fetches { 1 } else { rng.below(3) }
-  hardware = Cartridge { bank_size: 1024, bank_count: 3, fixed_count }
-  var layout = layout_of(
-    List.filled_by(7, id => {
-      (size, alignment) = (50 + rng.below(450), [1, 1, 16, 64, 256][rng.below(5)])
-      if id >= 3 { return art("p{id}", size, alignment: alignment) }
-      reads = [3, 4, 5, 6].filter(_ => rng.chance(0.2))
-      calls = [0, 1, 2].filter(_ => rng.chance(0.6)).map(it => (it, 1 + rng.below(99)))
-      fetches = [3, 4, 5, 6]
-        .filter(it => has_fetches and not reads.has(it) and rng.chance(0.4))
-        .map(it => (it, 1 + rng.below(99)))
-      Piece { ..code("p{id}", size, reads: reads, calls: calls, fetches: fetches), alignment }
-    }),
-    hardware,
-  )
-
-  is_pinned = List.filled_by(7, _ => rng.chance(0.2))
-  for _ in 0..100 {
-    id = rng.choice(layout.waiting()) else break
-    (piece, bank) = (layout.pieces[id], rng.below(3))
-    address =
-      (hardware.start(bank) + rng.below(1024 - piece.size)) / piece.alignment * piece.alignment
-    spot = if is_pinned[id] { pin(bank, address) } else { at(bank, address) }
-    layout = edits.with_piece(layout, id, Piece { ..piece, spot }) catch _ { continue }
-  }
-
-  layout
-}
-
-// Pieces grow, or are taken off as if they were new, until something waits.
-fn outgrown_game(edit rng: Rng, has_fetches: Bool) -> Layout {
-  var layout = scattered_game(edit rng, has_fetches)
-  for _ in 0..20 {
-    if not layout.is_complete() { break }
-    id = rng.below(7)
-    var piece = copy layout.pieces[id]
-    piece.size += 1 + rng.below(200)
-    if rng.chance(0.1) { piece.spot = :waiting(none) }
-    layout = edits.with_piece(layout, id, piece) catch _ { continue }
-  }
-
-  layout
-}
 
 // It's none if the packing left a piece waiting.
 fn cost_of_packing(before: Layout, goal: Goal) -> Cost? {
