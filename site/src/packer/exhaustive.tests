@@ -37,6 +37,11 @@ pub fn possible_costs(layout: Layout) -> List<Cost> {
   })
 }
 
+// It's none if no way keeps the rules.
+pub fn fewest_possible_switches(layout: Layout) -> Int? {
+  possible_costs(layout).map(cost => cost.switches).min()
+}
+
 // It's none if some code couldn't see its data, or would switch itself out to fetch.
 fn switches_with(pieces: [Piece], banks: [Int], fixed_count: Int) -> Int? {
   var total = 0

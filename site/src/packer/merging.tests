@@ -1,12 +1,11 @@
 import random
-import ../rules/cartridge { Cartridge, Place }
-import ../rules/bank_map { map_bank }
-import ../rules/edits
+import ../rules/cartridge { Cartridge }
 import ../rules/layout { Layout }
 import ../rules/piece { Spot }
 import ../rules/samples { at, code, layout_of, pin }
 import ../rules/switching { switches }
 import ./games { clustered_game }
+import ./judging { missed_saving }
 import ./pack { pack }
 
 const roomy = Cartridge { bank_size: 16384, bank_count: 4, fixed_count: 0 }
@@ -45,37 +44,6 @@ test "four groups with no addresses end in one bank" {
   set_time_limit(120s)
   packed = pack(groups(4, _ => :waiting(none)), :fewest_switches, seed: each(0..3))
   expect packed.is_complete() and switches(packed) == 0 and banks_in_use(packed).size == 1
-}
-
-// Tries one bank's unpinned pieces in each gap of every other, and has the rules judge the result.
-// Returns two banks for which that saves switches.
-pub fn missed_saving(layout: Layout) -> (Int, Int)? {
-  places = Map.of_pairs(layout.pieces.filter_map((id, piece) => (id, try piece.place())))
-  for from in Set.of(places.values().map(place => place.bank)) {
-    movers = layout
-      .ids_where(piece => piece.spot is :packed(place) and place.bank == from)
-      .sorted_by(id => places[id].address)
-    for to in 0..layout.cartridge.bank_count {
-      if to == from { continue }
-      for gap in map_bank(layout, to).spans.filter(span => span.owner is none) {
-        var moved = copy places, next: Int = gap.address
-        fits = movers.all(id => {
-          piece = layout.pieces[id]
-          address = next.ceil_div(piece.alignment) * piece.alignment
-          next = address + piece.size
-          if next > gap.end() { return false }
-          moved[id] = Place { bank: to, address }
-          true
-        })
-
-        if not fits { continue }
-        after = edits.rearranged(layout, moved) catch _ { continue }
-        if switches(after) < switches(layout) { return (from, to) }
-      }
-    }
-  }
-
-  none
 }
 
 // With few rounds, the search leaves more for the rule to catch.

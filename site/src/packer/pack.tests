@@ -1,14 +1,7 @@
-import random
+// Games that are small enough to work out by hand, and the check on the search's answer.
 import ../rules/cartridge { Cartridge }
-import ../rules/generated { any_cartridge, any_edit }
-import ../rules/piece { Piece, Spot }
+import ../rules/piece { Spot }
 import ../rules/samples { art, at, code, layout_of, pin, small, spots, was_at }
-import ../rules/switching { switches }
-import ./games {
-  large_game, planned_game, planned_game_with_fetches, resized, small_game, with_only_pins,
-}
-import ./merging { missed_saving }
-import ./report { Move, Report }
 
 test "busy callers share a bank, and the rare call is the far one" {
   layout = layout_of([
@@ -113,211 +106,4 @@ test "a loader moves into the fixed bank and out again, as calls to it outweigh 
 
 test "there may be nothing to pack" {
   expect pack(layout_of([]), :fewest_switches) == layout_of([])
-}
-
-// Tries every bank for every piece. It's none if no way keeps the rules.
-fn fewest_possible_switches(layout: Layout) -> Int? {
-  (pieces, fixed) = (layout.pieces.values(), layout.cartridge.fixed_count)
-  List
-    .filled_by(3.pow(pieces.size), way => way)
-    .filter_map(way => {
-      banks = List.filled_by(pieces.size, i => way / 3.pow(i) % 3)
-      var used = [0, 0, 0], total = 0
-      for i, piece in pieces {
-        used[banks[i]] += piece.size
-        if piece.reads.any(it => banks[it] >= fixed and banks[it] != banks[i]) { return none }
-        for call in piece.calls {
-          if banks[call.callee] >= fixed and banks[call.callee] != banks[i] {
-            total += 2 * call.rate
-          }
-        }
-
-        for fetch in piece.fetches {
-          if banks[fetch.target] >= fixed and banks[fetch.target] != banks[i] {
-            if banks[i] >= fixed { return none }
-            total += 2 * fetch.rate
-          }
-        }
-      }
-
-      if used.all(bytes => bytes <= 1024) { some(total) } else { none }
-    })
-    .min()
-}
-
-test "small games get the best packing that there is" {
-  set_time_limit(120s)
-  has_fetches = each(false, true)
-  for seed in 0..100 {
-    layout = small_game(seed, has_fetches)
-    packed = pack(layout, :fewest_switches, rounds: 2000)
-    found = if packed.is_complete() { some(switches(packed)) } else { none }
-    expect (seed, found) == (seed, fewest_possible_switches(layout))
-  }
-}
-
-type Slot = Int where 0 <= it < 7
-type Bytes = Int where 1 <= it <= 1100
-type Few = Int where 0 <= it <= 2
-
-type Step =
-  | resize(Slot, Bytes)
-  | align(Slot, Few)
-  | pin_at(Slot, bank: Few, Bytes)
-  | link(Slot, Few)
-  | fix_banks(Few)
-  | repack(Goal)
-
-// Returns the piece that a step asks for.
-fn edited(layout: Layout, step: Step) -> (Int, Piece)? {
-  match step {
-    :resize(id, size) => (id, Piece { ..layout.pieces[id], size })
-    :align(id, power) => (id, Piece { ..layout.pieces[id], alignment: 16.pow(power) })
-    :pin_at(id, bank, offset) => (
-      id,
-      Piece { ..layout.pieces[id], spot: pin(bank, layout.cartridge.start(bank) + offset - 1) },
-    )
-    :link(id, target) => (id, Piece { ..layout.pieces[id], reads: [4 + target] })
-    else => none
-  }
-}
-
-test "through any session, pins stay, and packing only ever helps" (seed: u8, steps: List<Step>) {
-  var layout = pack(small_game(seed, has_fetches: false), :fewest_switches, rounds: 40)
-  for step in steps {
-    before = copy layout
-    change = edited(before, step)
-    if change is some((id, piece)) {
-      layout = edits.with_piece(before, id, piece) catch fault {
-        // Only a pin is a reason to refuse a new size or alignment.
-        expect piece.is_pinned() or fault is :links_from_data(_)
-        continue
-      }
-    } else if step is :fix_banks(fixed_count) {
-      layout = edits.with_cartridge(before, Cartridge { ..before.cartridge, fixed_count }) catch _ {
-        expect before.pieces.any((_, piece) => piece.is_pinned())
-        continue
-      }
-    } else if step is :repack(goal) {
-      layout = pack(before, goal, rounds: 40)
-      expect layout.waiting().all(id => before.waiting().has(id))
-      expect not before.is_complete() or switches(layout) <= switches(before)
-    }
-
-    for id, piece in before.pieces {
-      expect not piece.is_pinned() or change?.0 == id or layout.pieces[id].spot == piece.spot
-    }
-  }
-}
-
-// The other end of one of its fetches is in a switchable bank.
-fn is_tied_by_a_fetch(layout: Layout, id: Int) -> Bool {
-  layout.pieces.any((other_id, other) => {
-    place = other.place() else return false
-    not layout.cartridge.is_fixed(place.bank)
-      and (other.has_fetch_of(id) or layout.pieces[id].has_fetch_of(other_id))
-  })
-}
-
-fn expect_sound_packing(before: Layout, after: Layout) {
-  for id, piece in before.pieces {
-    expect not piece.is_pinned() or after.pieces[id].spot == piece.spot
-    expect piece.is_waiting() or not after.pieces[id].is_waiting()
-  }
-
-  // The search may miss a tight fit, but not an empty bank for a piece that can go anywhere.
-  hardware = after.cartridge
-  banks_in_use = Set.of(after.pieces.filter_map((_, piece) => piece.place()?.bank))
-  for id, piece in after.pieces {
-    goes_anywhere = piece.reads.is_empty()
-      and after.readers_of(id).is_empty()
-      and not is_tied_by_a_fetch(after, id)
-      and max(piece.size, piece.alignment) <= hardware.bank_size
-    if goes_anywhere and piece.is_waiting() { expect banks_in_use.size == hardware.bank_count }
-  }
-}
-
-fn expect_true_report(before: Layout, after: Layout) {
-  var moves = List<Move>(), left_over = 0
-  for id, piece in before.pieces {
-    match (piece.spot, after.pieces[id].spot) {
-      (_, :waiting(_)) => left_over += 1
-      (:waiting(from), :packed(to)) if from != to => moves.push(Move { id, from, to })
-      (:packed(from), :packed(to)) if from != to => moves.push(Move { id, from, to })
-      else => {}
-    }
-  }
-
-  given = Report { before, after }
-  expect given.moves() == moves
-  expect given.summary().starts_with("No room was found for {left_over} piece") == (left_over > 0)
-}
-
-test "any project, however it came about, is packed and reported on" (seed: u32) {
-  set_time_limit(120s)
-  var rng = random.new(seed)
-  var layout = Layout.empty(any_cartridge(edit rng))
-  for tries in 0..6 {
-    for _ in 0..rng.below(12) {
-      layout = any_edit(edit rng, layout) catch _ { continue }
-    }
-
-    goal: Goal = if rng.chance(0.5) { :fewest_switches } else { :fewest_moves }
-    packed = pack(layout, goal, seed: tries, rounds: 40)
-    expect_sound_packing(layout, packed)
-    expect_true_report(layout, packed)
-    expect goal == :fewest_moves or missed_saving(packed) is none
-    layout = packed
-  }
-}
-
-test "a game of 384 pieces is packed, and then takes a larger level with few moves" {
-  set_time_limit(120s)
-  packed = pack(large_game(128), :fewest_switches)
-  expect packed.is_complete()
-
-  // Ten seeds gave from 14,598 to 15,546. A third as many rounds gives over 16,000, and it would be
-  // 48,720 if every call were far.
-  expect switches(packed) <= 15_800
-
-  grown = resized(packed, 200, packed.pieces[200].size + 900)
-  expect not grown.is_complete()
-  repacked = pack(grown, :fewest_moves)
-  expect repacked.is_complete()
-  expect repacked.pieces.count((id, piece) => piece.spot != packed.pieces[id].spot) <= 4
-  expect grown.pieces.count((id, piece) => not piece.is_waiting() and repacked.pieces[id] != piece)
-    <= 1
-}
-
-test "384 pieces with no places are packed as well as the plan that they were made for" {
-  set_time_limit(120s)
-  plan = planned_game(32)
-  packed = pack(with_only_pins(plan), :fewest_switches, seed: each(0..2))
-  expect packed.is_complete() and switches(packed) <= switches(plan)
-}
-
-test "when a large game's banks come back, Fit in returns every piece to its place" {
-  set_time_limit(120s)
-  plan = planned_game(32)
-  halved = edits.with_cartridge(plan, Cartridge { ..plan.cartridge, bank_count: 17 })
-  expect pack(edits.with_cartridge(halved, plan.cartridge), :fewest_moves) == plan
-}
-
-test "a crowded bank or an overfull cartridge doesn't keep the search going" {
-  crumbs = List.filled_by(400, i => art("crumb_{i}", 20 + i % 50, alignment: 16))
-  two_banks = Cartridge { bank_size: 16384, bank_count: 2, fixed_count: 1 }
-  expect pack(layout_of(crumbs, two_banks), :fewest_switches, rounds: 4000).is_complete()
-
-  overfull = edits.with_cartridge(large_game(128), two_banks)
-  expect 0 < pack(overfull, :fewest_switches, rounds: 4000).waiting().size < 350
-}
-
-test "376 pieces with fetches are packed as well as their plan, and Fit in returns them to it" {
-  set_time_limit(120s)
-  plan = planned_game_with_fetches(31)
-  packed = pack(with_only_pins(plan), :fewest_switches, seed: each(0..2))
-  expect packed.is_complete() and switches(packed) <= switches(plan)
-
-  halved = edits.with_cartridge(plan, Cartridge { ..plan.cartridge, bank_count: 17 })
-  expect pack(edits.with_cartridge(halved, plan.cartridge), :fewest_moves) == plan
 }

@@ -1,18 +1,12 @@
 // Finding room for a piece that has grown, when many others are in its way.
 import random
 import ../rules/cartridge { Cartridge }
-import ../rules/layout { Layout }
 import ../rules/piece { Piece }
 import ../rules/samples { art, at, layout_of, pin }
 import ./games { crowded_plan, outgrown, resized, sprite_game, tight_game, with_only_pins }
+import ./judging { displaced, fewest_in_the_way }
 import ./pack { pack }
 import ./placing { Goal }
-
-// The pieces that were placed, and are now somewhere else.
-fn displaced(before: Layout, after: Layout) -> List<Int> {
-  before.pieces.keys()
-    .filter(id => not before.pieces[id].is_waiting() and after.pieces[id] != before.pieces[id])
-}
 
 test "a grown level finds room among hundreds of sprites" {
   set_time_limit(240s)
@@ -63,21 +57,6 @@ test "where packing afresh finds room for everything, so do Fit in and Pack" {
   }
 
   expect fitting >= 6
-}
-
-// Tries every address in every bank.
-fn fewest_in_the_way(layout: Layout, size: Int) -> Int? {
-  hardware = layout.cartridge
-  var counts = List<Int>()
-  for bank in 0..hardware.bank_count {
-    for address in hardware.start(bank)..=hardware.end(bank) - size {
-      newcomer = art("newcomer", size, at(bank, address))
-      in_the_way = layout.ids_where(piece => piece.overlaps(newcomer))
-      if not in_the_way.any(id => layout.pieces[id].is_pinned()) { counts.push(in_the_way.size) }
-    }
-  }
-
-  counts.min()
 }
 
 test "where small pieces have gaps to go to, Fit in moves just the fewest that are in the way" {

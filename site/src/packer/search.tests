@@ -1,8 +1,10 @@
+// How near the search comes to the best packing there is, on games that are small enough to know
+// it.
 import ../rules/edits
 import ../rules/samples { art }
-import ../rules/switching { switches }
-import ./exhaustive { Cost, possible_costs }
-import ./games { outgrown_game, scattered_game }
+import ./exhaustive { Cost, fewest_possible_switches, possible_costs }
+import ./games { outgrown_game, scattered_game, small_game }
+import ./judging { cost_between }
 import ./pack { pack }
 
 // It's none if the packing left a piece waiting.
@@ -11,14 +13,13 @@ fn cost_of_packing(before: Layout, goal: Goal) -> Cost? {
   if after.is_complete() { cost_between(before, after) } else { none }
 }
 
-fn cost_between(before: Layout, after: Layout) -> Cost {
-  moved = before.pieces.filter_map(
-    (id, piece) => if piece.last_place() == after.pieces[id].place() { none } else { some(piece) }
-  )
-  Cost {
-    switches: switches(after),
-    displaced: moved.count(piece => not piece.is_waiting()),
-    moves: moved.size,
+test "small games get the best packing that there is" {
+  set_time_limit(120s)
+  has_fetches = each(false, true)
+  for seed in 0..100 {
+    layout = small_game(seed, has_fetches)
+    found = cost_of_packing(layout, :fewest_switches)?.switches
+    expect (seed, found) == (seed, fewest_possible_switches(layout))
   }
 }
 
@@ -37,7 +38,7 @@ test "with pins and alignment, Pack nearly always finds the fewest switches" {
   for seed in 0..game_count {
     var rng = random.new(seed)
     layout = scattered_game(edit rng, has_fetches)
-    best = possible_costs(layout).map(cost => cost.switches).min()
+    best = fewest_possible_switches(layout)
     found = cost_of_packing(layout, :fewest_switches)?.switches
     if found is some(count) { expect best is some(least) and least <= count }
     if found != best { misses.push(seed) }
