@@ -2,14 +2,14 @@
 import worker
 import widgets/toasts
 import ./packer/pack { pack }
-import ./packer/placing { Goal }
 import ./packer/report { Report }
+import ./packer/request { Goal, first_seed }
 import ./project
 import ./rules/bank_map { map_bank }
 import ./selection
 import ./words/dropped_banks { describe_drop }
 
-var tries = 0
+var next_seed = first_seed
 var latest: Report? = none
 
 // A report is only shown beside the layout that it describes.
@@ -18,8 +18,8 @@ pub live last_report: Report? = if @latest?.after == project.current { @latest }
 pub action repack(goal: Goal) {
   skip if running
 
-  (before, seed) = (copy project.current, copy @tries)
-  @tries += 1
+  (before, seed) = (copy project.current, copy @next_seed)
+  @next_seed += 1
   from_worker = await worker.run(() => pack(before, goal, seed: seed))
   after = from_worker else pack(before, goal, seed: seed)
 

@@ -3,13 +3,18 @@ import ../rules/edits { rearranged }
 import ../rules/layout { Layout }
 import ../rules/promises { is_rearrangement }
 import ../rules/switching { switches, switches_in_play }
-import ./placing { Goal }
+import ./request { Goal, first_seed }
 import ./search
 
 const usual_rounds = 18_000
 
 // Another seed tries other packings, so packing again may find a better one.
-pub fn pack(layout: Layout, goal: Goal, seed: Int = 0, rounds: u16 = usual_rounds) -> Layout {
+pub fn pack(
+  layout: Layout,
+  goal: Goal,
+  seed: Int = first_seed,
+  rounds: u16 = usual_rounds,
+) -> Layout {
   claim is_rearrangement(layout, result)
   claim every id, piece in layout.pieces {
     piece.spot is :waiting(_) or result.pieces[id].place() is not none

@@ -4,9 +4,7 @@
 import random { Rng }
 import ./draft { Draft }
 import ./puzzle { Puzzle }
-
-// What matters most, once as much as possible is on the cartridge. The other breaks ties.
-pub type Goal = fewest_switches | fewest_moves
+import ./request { Goal }
 
 // How often shared data, or code that fetches, is sent to a fixed bank before it has to be.
 const eager_hoist_chance = 0.3

@@ -6,7 +6,7 @@ import ../rules/samples { art, at, layout_of, pin }
 import ./games { crowded_plan, outgrown, resized, sprite_game, tight_game, with_only_pins }
 import ./judging { displaced, fewest_in_the_way }
 import ./pack { pack }
-import ./placing { Goal }
+import ./request { Goal, first_seed }
 
 test "a grown level finds room among hundreds of sprites" {
   set_time_limit(240s)
@@ -45,8 +45,7 @@ test "where packing afresh finds room for everything, so do Fit in and Pack" {
       none => tight_game(edit rng)
     }
 
-    // A page that's just been opened has the seed 0.
-    fits_afresh = [0, seed].any(
+    fits_afresh = [first_seed, seed].any(
       it => pack(with_only_pins(grown), :fewest_switches, seed: it, rounds: 200).is_complete()
     )
     if not fits_afresh { continue }

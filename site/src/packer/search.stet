@@ -9,15 +9,16 @@ import ../rules/cartridge { Place }
 import ../rules/layout { Layout }
 import ../rules/piece { Id }
 import ./clearing { Manner, make_room }
-import ./draft { Draft, Kept }
+import ./draft { Draft }
 import ./lifting { lift_some }
 import ./merging { merged }
-import ./placing { Goal, place_waiting }
+import ./placing { place_waiting }
 import ./puzzle { Puzzle }
 import ./renumbering { nearer_home }
+import ./request { Goal, first_seed }
+import ./scoring { Scored, score_within }
 
 const cycles = 4
-const typical_lift = 8.0
 
 // A round that takes more work than this counts as several, so that a large or crowded game gets
 // fewer rounds and not a longer wait. A clock would do that too, but its answers wouldn't repeat.
@@ -33,7 +34,7 @@ pub fn propose(layout: Layout, goal: Goal, rounds: Size, seed: Int) -> Map<Id, P
   puzzle = Puzzle.of(layout)
   var rng = random.new(seed)
   var best = search(puzzle, goal, rounds, edit rng)
-  if best.score.waiting_bytes > 0 and packed_afresh(puzzle, goal, rounds, seed) is some(fresh) {
+  if not best.is_complete() and packed_afresh(puzzle, goal, rounds, seed) is some(fresh) {
     best = cycle(fresh, fresh, puzzle, goal, rounds, false, edit rng)
     best = with_banks_merged(best, puzzle, goal, rounds, edit rng)
   }
@@ -46,17 +47,13 @@ pub fn propose(layout: Layout, goal: Goal, rounds: Size, seed: Int) -> Map<Id, P
 fn packed_afresh(puzzle: Puzzle, goal: Goal, rounds: Size, seed: Int) -> Scored? {
   if puzzle.is_hopeless() { return none }
   fresh = puzzle.afresh()
-  for fresh_seed in Set.of([seed, 0]) {
+  for fresh_seed in Set.of([seed, first_seed]) {
     has_just_failed = fresh_seed == seed and goal == :fewest_switches and fresh == puzzle
     if has_just_failed { continue }
     var rng = random.new(fresh_seed)
     found = search(fresh, :fewest_switches, rounds, edit rng)
-    if found.score.waiting_bytes == 0 {
-      return Scored.of(
-        Draft.at(puzzle, nearer_home(puzzle, found.draft.places(fresh))),
-        puzzle,
-        goal,
-      )
+    if found.is_complete() {
+      return Scored.of(Draft.at(puzzle, nearer_home(puzzle, found.draft.places(fresh))), puzzle)
     }
   }
 
@@ -64,8 +61,7 @@ fn packed_afresh(puzzle: Puzzle, goal: Goal, rounds: Size, seed: Int) -> Scored?
 }
 
 fn search(puzzle: Puzzle, goal: Goal, rounds: Size, edit rng: Rng) -> Scored {
-  var best =
-    Scored.of(Draft.of(puzzle), puzzle, goal) else panic("the placed pieces fit where they are")
+  var best = Scored.of(Draft.of(puzzle), puzzle)
 
   // Dropping placed pieces for a while is how a tight fit is found. But if some piece can't fit,
   // they never get back on, and those cycles are wasted. So more follow, which drop nothing.
@@ -74,10 +70,10 @@ fn search(puzzle: Puzzle, goal: Goal, rounds: Size, edit rng: Rng) -> Scored {
       best = cycle(copy best, best, puzzle, goal, rounds / cycles, may_drop, edit rng)
     }
 
-    if best.score.waiting_bytes == 0 { break }
+    if best.is_complete() { break }
   }
 
-  may_do_better = best.score.waiting_bytes > 0 or (goal == :fewest_moves and best.score.first > 0)
+  may_do_better = not best.is_complete() or (goal == :fewest_moves and best.score.displaced > 0)
   if may_do_better { best = with_room_made(best, puzzle, goal, rounds, edit rng) }
   with_banks_merged(best, puzzle, goal, rounds, edit rng)
 }
@@ -92,7 +88,7 @@ fn with_banks_merged(
   edit rng: Rng,
 ) -> Scored {
   while goal == :fewest_switches and merged(best.draft, puzzle) is some(draft) {
-    better = Scored.of(draft, puzzle, goal) else panic("it has addresses")
+    better = Scored.of(draft, puzzle)
     best = cycle(better, better, puzzle, goal, rounds / cycles, false, edit rng)
   }
 
@@ -112,7 +108,7 @@ fn with_room_made(
   may_drop = not puzzle.is_hopeless()
 
   // A game that already fits has had its long search.
-  rounds_after = if best.score.waiting_bytes > 0 { rounds } else { rounds / cycles }
+  rounds_after = if not best.is_complete() { rounds } else { rounds / cycles }
   for tries in 0..clearing_tries {
     manner = Manner {
       largest_pushed: puzzle.cartridge.bank_size >> (tries % halvings),
@@ -120,12 +116,14 @@ fn with_room_made(
       most_work: work_left,
     }
 
-    cleared =
-      Scored.of(make_room(puzzle, manner, edit rng), puzzle, goal) else panic("it has addresses")
+    cleared = Scored.of(make_room(puzzle, manner, edit rng), puzzle)
     work_left -= cleared.draft.work
     is_whole = not drops_a_piece(cleared.draft, puzzle)
-    if cleared.score < (lead?.score else best.score) and (is_whole or may_drop) { lead = cleared }
-    if cleared.score < best.score and is_whole { best = cleared }
+    if cleared.score.beats(lead?.score else best.score, goal) and (is_whole or may_drop) {
+      lead = cleared
+    }
+
+    if cleared.score.beats(best.score, goal) and is_whole { best = cleared }
     if work_left <= 0 { break }
   }
 
@@ -151,67 +149,17 @@ fn cycle(
     place_waiting(edit draft, puzzle, goal, edit rng)
 
     left = 1.0 - F64(work) / F64(budget)
-    limit = current.score.loosened(left * left * left * rng.float(), puzzle.nodes.size)
+    limit = current.score.loosened(goal, left * left * left * rng.float(), puzzle.nodes.size)
     is_allowed = may_drop or not drops_a_piece(draft, puzzle)
     accepted = if is_allowed { score_within(limit, edit draft, puzzle, goal) } else { none }
     work += max(draft.work, work_in_a_round)
     score = accepted else continue
 
     current = Scored { draft, score }
-    if score < best.score and not drops_a_piece(current.draft, puzzle) { best = current }
+    if score.beats(best.score, goal) and not drops_a_piece(current.draft, puzzle) { best = current }
   }
 
   best
-}
-
-fn score_within(limit: Score, edit draft: Draft, puzzle: Puzzle, goal: Goal) -> Score? {
-  if Score.of(draft, puzzle, goal, in_old_banks(draft, puzzle)) > limit { return none }
-  kept = try draft.find_addresses(puzzle)
-  score = Score.of(draft, puzzle, goal, kept)
-  if score > limit { none } else { score }
-}
-
-// Lower is better.
-data Score { waiting_bytes: Int, first: Int, second: Int, third: Int }
-Score is Ordered
-
-fn Score.of(draft: Draft, puzzle: Puzzle, goal: Goal, kept: Kept) -> Score {
-  (far, moves) = (draft.far_rate(puzzle), puzzle.nodes.size - kept.all)
-  displaced = puzzle.placed_count - kept.placed
-  (first, second, third) = if goal == :fewest_switches {
-    (far, moves, displaced)
-  } else {
-    (displaced, moves, far)
-  }
-
-  Score { waiting_bytes: draft.waiting().sum(at => puzzle.nodes[at].size), first, second, third }
-}
-
-// The worst score to accept. At a `heat` of 1, the slack is the share of the score that belongs to
-// as many pieces as a round lifts.
-fn Score.loosened(self, heat: F64, piece_count: Int) -> Score {
-  slack = heat * (F64(@first) * typical_lift / F64(piece_count) + 3.0)
-  Score { ..self, first: @first + slack.to_int_clamped(0, @first + 3) }
-}
-
-data Scored { draft: Draft, score: Score }
-
-fn Scored.of(take draft: Draft, puzzle: Puzzle, goal: Goal) -> Scored? {
-  kept = try draft.find_addresses(puzzle)
-  Scored { score: Score.of(draft, puzzle, goal, kept), draft }
-}
-
-// No more pieces than this can be at their old addresses, and it's much quicker to count.
-fn in_old_banks(draft: Draft, puzzle: Puzzle) -> Kept {
-  var kept = Kept {}
-  for at, node in puzzle.nodes {
-    if node.home is some(home) and draft.banks[at] == home.bank {
-      kept.all += 1
-      if node.was_placed { kept.placed += 1 }
-    }
-  }
-
-  kept
 }
 
 // The search may pass through such drafts, but it never ends on one.

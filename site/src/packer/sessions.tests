@@ -10,8 +10,8 @@ import ../rules/switching { switches }
 import ./games { small_game }
 import ./judging { missed_saving }
 import ./pack { pack }
-import ./placing { Goal }
 import ./report { Move, Report }
+import ./request { Goal }
 
 type Slot = Int where 0 <= it < 7
 type Bytes = Int where 1 <= it <= 1100
