@@ -4,6 +4,7 @@
 import random { Rng }
 import ../rules/cartridge { Place }
 import ../rules/piece { Id }
+import ./bundles { bundle_with_placed }
 import ./draft { Draft }
 import ./fitting { Item, Strip }
 import ./placing { Rank, rank_of }
@@ -72,7 +73,7 @@ data Plan { bank: Int, bundle: List<Int>, pushed: List<Int>, strip: Strip }
 fn Site.best_plan(edit self, puzzle: Puzzle, at: Int, noise: F64, edit rng: Rng) -> Plan? {
   var best: (Int, Rank, Plan)? = none
   for bank in 0..puzzle.cartridge.bank_count {
-    bundle = companions(@draft, puzzle, at, bank) else continue
+    bundle = bundle_with_placed(@draft, puzzle, at, bank) else continue
     @draft.work += bundle.size * (30 + 4 * @strips[bank].blocks.size)
     plan = @plan(puzzle, bundle, bank, false) else @plan(puzzle, bundle, bank, true) else continue
     moved = plan.pushed.size + bundle.count(member => not @draft.is_waiting(member))
@@ -113,29 +114,4 @@ fn Site.carry_out(edit self, puzzle: Puzzle, take plan: Plan) {
 
   for at in plan.pushed { @draft.remove(puzzle, at) }
   @strips[plan.bank] = plan.strip
-}
-
-// A piece, and all that would have to come to this bank with it, from the shelf or from other
-// banks. It's none if that takes a pin, or more than a bank holds.
-fn companions(draft: Draft, puzzle: Puzzle, first: Int, bank: Int) -> List<Int>? {
-  hardware = puzzle.cartridge
-  var bundle: List<Int> = [first], next = 0, bytes = 0
-  while next < bundle.size {
-    node = puzzle.nodes[bundle[next]]
-    bytes += node.size
-    if node.is_pinned or bytes > hardware.bank_size { return none }
-    out_of_sight = node.partners.filter(partner => {
-      theirs = draft.banks[partner] else return node.is_code or not hardware.is_fixed(bank)
-      not if node.is_code { hardware.sees(bank, theirs) } else { hardware.sees(theirs, bank) }
-    })
-
-    // A fetch is only forbidden between two switchable banks, so its direction doesn't matter.
-    out_of_reach = node.fetch_partners.filter(
-      partner => draft.banks[partner] is some(theirs) and not hardware.may_fetch(bank, theirs)
-    )
-    for partner in out_of_sight + out_of_reach { bundle.push_unique(partner) }
-    next += 1
-  }
-
-  bundle
 }

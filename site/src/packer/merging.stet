@@ -1,7 +1,8 @@
 // Moves all of a bank's unpinned pieces into another bank, where that saves switches. The search's
 // rounds can't do that for a large group, since moving only a part of it costs more than it saves.
+import ./bundles { keeps_ties }
 import ./draft { Draft }
-import ./placing { far_rate_in, keeps_reach, keeps_sight }
+import ./placing { far_rate_in }
 import ./puzzle { Puzzle }
 
 // Goes on until there's no such bank, and is none if there was none to begin with. The draft's
@@ -33,9 +34,7 @@ fn moved_out(before: Draft, puzzle: Puzzle, from: Int) -> Draft? {
     bank => (movers.sum(at => far_rate_in(draft, puzzle, at, bank)), bank),
   )
   for (_, to) in rates.filter(((rate, _)) => rate < rates[from].0).sorted() {
-    if keeps_sight(draft, puzzle, movers, to)
-        and keeps_reach(draft, puzzle, movers, to)
-        and draft.take_in(puzzle, movers, to) {
+    if keeps_ties(draft, puzzle, movers, to) and draft.take_in(puzzle, movers, to) {
       _ = draft.find_addresses(puzzle) else panic("pins fit where they are")
       return draft
     }

@@ -2,6 +2,9 @@
 // its data, or after it. The choices are greedy, with some chance in them, so that each try
 // differs.
 import random { Rng }
+import ./bundles {
+  bundle_for_fixed_bank, bundle_for_switchable_bank, bundle_with_fetches, keeps_ties,
+}
 import ./draft { Draft }
 import ./puzzle { Puzzle }
 import ./request { Goal }
@@ -35,7 +38,8 @@ pub fn place_waiting(edit draft: Draft, puzzle: Puzzle, goal: Goal, edit rng: Rn
   for at in waiting {
     // If a bundle fits nowhere, moving some of its data to a fixed bank makes it smaller.
     while draft.is_waiting(at) and not place(edit draft, puzzle, at, goal, edit rng) {
-      var data = bundle_of(draft, puzzle, at).filter(it => not puzzle.nodes[it].is_code)
+      var data =
+        bundle_for_switchable_bank(draft, puzzle, at).filter(it => not puzzle.nodes[it].is_code)
       rng.shuffle(edit data)
       if not data.any(it => hoist(edit draft, puzzle, it, edit rng)) { break }
     }
@@ -56,7 +60,7 @@ fn gather_fetchers(edit draft: Draft, puzzle: Puzzle, waiting: [Int], goal: Goal
   fetchers = waiting.filter(at => puzzle.nodes[at].is_fetcher())
   if fetchers.is_empty() or not rng.chance(gather_chance) { return }
   for at in fetchers {
-    if draft.is_waiting(at) and gathered(draft, puzzle, at) is some(bundle) {
+    if draft.is_waiting(at) and bundle_with_fetches(draft, puzzle, at) is some(bundle) {
       _ = place_with(edit draft, puzzle, at, bundle, goal, edit rng)
     }
   }
@@ -69,10 +73,9 @@ fn weight_of(puzzle: Puzzle, at: Int) -> Int {
 // Puts data in a fixed bank, where all code can see it, or code, where it can fetch anything.
 fn hoist(edit draft: Draft, puzzle: Puzzle, at: Int, edit rng: Rng) -> Bool {
   fixed = List.filled_by(puzzle.cartridge.fixed_count, bank => bank)
-  bundle = with_own_data(draft, puzzle, at)
-  open = fixed.filter(
-    it => keeps_sight(draft, puzzle, bundle, it) and draft.has_room(puzzle, bundle, it)
-  )
+  bundle = bundle_for_fixed_bank(draft, puzzle, at)
+  open =
+    fixed.filter(it => keeps_ties(draft, puzzle, bundle, it) and draft.has_room(puzzle, bundle, it))
   bank = rng.choice(open) else return false
   for member in bundle { draft.add(puzzle, member, bank) }
   true
@@ -80,7 +83,7 @@ fn hoist(edit draft: Draft, puzzle: Puzzle, at: Int, edit rng: Rng) -> Bool {
 
 // Puts a piece in the best bank that has room for it and for all that has to go with it.
 fn place(edit draft: Draft, puzzle: Puzzle, at: Int, goal: Goal, edit rng: Rng) -> Bool {
-  place_with(edit draft, puzzle, at, bundle_of(draft, puzzle, at), goal, edit rng)
+  place_with(edit draft, puzzle, at, bundle_for_switchable_bank(draft, puzzle, at), goal, edit rng)
 }
 
 // `for_switchable` is what goes in if the bank that's chosen is a switchable one.
@@ -92,15 +95,14 @@ fn place_with(
   goal: Goal,
   edit rng: Rng,
 ) -> Bool {
-  for_fixed = with_own_data(draft, puzzle, at)
+  for_fixed = bundle_for_fixed_bank(draft, puzzle, at)
   draft.work += 3 * puzzle.cartridge.bank_count * for_switchable.size
   is_whim = rng.chance(whim_chance)
 
   var best: (Rank, Int)? = none
   for bank in 0..puzzle.cartridge.bank_count {
     bundle = if puzzle.cartridge.is_fixed(bank) { for_fixed[..] } else { for_switchable }
-    if not keeps_sight(draft, puzzle, bundle, bank) { continue }
-    if puzzle.has_fetches and not keeps_reach(draft, puzzle, bundle, bank) { continue }
+    if not keeps_ties(draft, puzzle, bundle, bank) { continue }
     luck = rng.below(1000)
     rank = if is_whim { Rank { luck } } else { rank_of(draft, puzzle, bundle, bank, goal, luck) }
     is_better = best.map(((best_rank, _)) => rank < best_rank) else true
@@ -113,64 +115,6 @@ fn place_with(
   }
 
   true
-}
-
-// The waiting pieces that have to share a switchable bank with this one: its data, that data's
-// other readers, their data, and so on.
-fn bundle_of(draft: Draft, puzzle: Puzzle, at: Int) -> List<Int> {
-  var bundle: List<Int> = [at], next = 0
-  while next < bundle.size {
-    for partner in puzzle.nodes[bundle[next]].partners {
-      if draft.is_waiting(partner) { bundle.push_unique(partner) }
-    }
-
-    next += 1
-  }
-
-  bundle
-}
-
-// A bundle that follows fetches as well as reads. It's none if that's more than a bank holds.
-fn gathered(draft: Draft, puzzle: Puzzle, at: Int) -> List<Int>? {
-  var bundle: List<Int> = [at], next = 0, bytes = puzzle.nodes[at].size
-  while next < bundle.size {
-    node = puzzle.nodes[bundle[next]]
-    by_fetches = node.fetch_partners.filter(it => not puzzle.nodes[it].needs_fixed_bank)
-    for partner in node.partners + by_fetches {
-      if not draft.is_waiting(partner) or bundle.has(partner) { continue }
-      bundle.push(partner)
-      bytes += puzzle.nodes[partner].size
-      if bytes > puzzle.cartridge.bank_size { return none }
-    }
-
-    next += 1
-  }
-
-  bundle
-}
-
-// In a fixed bank, data can leave its readers behind.
-fn with_own_data(draft: Draft, puzzle: Puzzle, at: Int) -> List<Int> {
-  node = puzzle.nodes[at]
-  var bundle = node.partners.filter(it => node.is_code and draft.is_waiting(it))
-  bundle.push(at)
-  bundle
-}
-
-pub fn keeps_sight(draft: Draft, puzzle: Puzzle, bundle: [Int], bank: Int) -> Bool {
-  bundle.all(at => puzzle.nodes[at].partners.all(partner => {
-    theirs = draft.banks[partner] else return true
-    (running, target) = if puzzle.nodes[at].is_code { (bank, theirs) } else { (theirs, bank) }
-    puzzle.cartridge.sees(running, target)
-  }))
-}
-
-pub fn keeps_reach(draft: Draft, puzzle: Puzzle, bundle: [Int], bank: Int) -> Bool {
-  bundle.all(at => puzzle.nodes[at].fetch_partners.all(partner => {
-    theirs = draft.banks[partner] else return true
-    (running, target) = if puzzle.nodes[at].is_code { (bank, theirs) } else { (theirs, bank) }
-    puzzle.cartridge.may_fetch(running, target)
-  }))
 }
 
 // Lower is better. A tie spares the fixed banks, whose room is worth the most.
