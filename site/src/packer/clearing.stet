@@ -7,8 +7,8 @@ import ../rules/piece { Id }
 import ./bundles { bundle_with_placed }
 import ./draft { Draft }
 import ./fitting { Item, Strip }
-import ./placing { Rank, rank_of }
 import ./puzzle { Puzzle }
+import ./ranking { Rank, rank_of }
 
 // Pieces that are larger than `largest_pushed` stay, since they may be hard to place again. `noise`
 // is how far chance may inflate a bank's cost. It gives up once it has done `most_work`.

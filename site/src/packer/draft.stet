@@ -42,7 +42,7 @@ pub fn Draft.at(puzzle: Puzzle, places: Map<Id, Place>) -> Draft {
       load.members.map(at => puzzle.nodes[at].item_in(bank)),
       load.members.map(at => Int(places[puzzle.nodes[at].id].address)),
     )
-    load.fit = fitting.gentler(given, fit_in(puzzle, load.members, bank, edit draft.work))
+    load.fit = fitting.gentler(given, lay_out(puzzle, load.members, bank, edit draft.work))
   }
 
   draft
@@ -87,7 +87,7 @@ pub fn Draft.has_room(edit self, puzzle: Puzzle, newcomers: [Int], bank: Int) ->
 
   if totals.used > puzzle.cartridge.bank_size { return false }
   totals.padded <= puzzle.open_runs[bank]
-    or fit_in(puzzle, load.members + newcomers, bank, edit @work) is not none
+    or lay_out(puzzle, load.members + newcomers, bank, edit @work) is not none
 }
 
 // Adds the newcomers if they fit, whether in the bank's gaps or by moving what's there.
@@ -100,13 +100,14 @@ pub fn Draft.take_in(edit self, puzzle: Puzzle, newcomers: [Int], bank: Int) -> 
     puzzle.cartridge.start(bank),
     puzzle.cartridge.end(bank),
   )
-  fit = fitting.gentler(in_gaps, fit_in(puzzle, members, bank, edit @work)) else return false
+  fit = fitting.gentler(in_gaps, lay_out(puzzle, members, bank, edit @work)) else return false
   for at in newcomers { @add(puzzle, at, bank) }
   @loads[bank].fit = fit
   true
 }
 
-fn fit_in(puzzle: Puzzle, members: [Int], bank: Int, edit work: Int) -> Fit? {
+// Finds addresses for a bank's members, and adds the steps that this takes to `work`.
+fn lay_out(puzzle: Puzzle, members: [Int], bank: Int, edit work: Int) -> Fit? {
   work += members.size * (30 + members.size / 8)
   items = members.map(at => puzzle.nodes[at].item_in(bank))
   (start, end) = (puzzle.cartridge.start(bank), puzzle.cartridge.end(bank))
@@ -125,7 +126,7 @@ pub data Kept { all: Int = 0, placed: Int = 0 }
 pub fn Draft.find_addresses(edit self, puzzle: Puzzle) -> Kept? {
   var kept = Kept {}
   for bank, edit load in @loads {
-    if load.fit is none { load.fit = fit_in(puzzle, load.members, bank, edit @work) }
+    if load.fit is none { load.fit = lay_out(puzzle, load.members, bank, edit @work) }
     fit = try load.fit
     kept.all += fit.kept
     kept.placed += fit.undisturbed
@@ -160,6 +161,16 @@ pub fn Draft.far_rate(self, puzzle: Puzzle) -> Int {
   puzzle.edges.sum(edge => {
     from = @banks[edge.from] else return 0
     to = @banks[edge.to] else return 0
+    if puzzle.cartridge.sees(from, to) { 0 } else { edge.rate }
+  })
+}
+
+// The far calls and fetches that a waiting piece would make and get in this bank.
+pub fn Draft.far_rate_in(self, puzzle: Puzzle, at: Int, bank: Int) -> Int {
+  puzzle.nodes[at].edges.sum(edge => {
+    is_outgoing = edge.from == at
+    theirs = @banks[if is_outgoing { edge.to } else { edge.from }] else return 0
+    (from, to) = if is_outgoing { (bank, theirs) } else { (theirs, bank) }
     if puzzle.cartridge.sees(from, to) { 0 } else { edge.rate }
   })
 }

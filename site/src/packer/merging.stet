@@ -2,7 +2,6 @@
 // rounds can't do that for a large group, since moving only a part of it costs more than it saves.
 import ./bundles { keeps_ties }
 import ./draft { Draft }
-import ./placing { far_rate_in }
 import ./puzzle { Puzzle }
 
 // Goes on until there's no such bank, and is none if there was none to begin with. The draft's
@@ -31,7 +30,7 @@ fn moved_out(before: Draft, puzzle: Puzzle, from: Int) -> Draft? {
 
   rates = List.filled_by(
     puzzle.cartridge.bank_count,
-    bank => (movers.sum(at => far_rate_in(draft, puzzle, at, bank)), bank),
+    bank => (movers.sum(at => draft.far_rate_in(puzzle, at, bank)), bank),
   )
   for (_, to) in rates.filter(((rate, _)) => rate < rates[from].0).sorted() {
     if keeps_ties(draft, puzzle, movers, to) and draft.take_in(puzzle, movers, to) {

@@ -7,6 +7,7 @@ import ./bundles {
 }
 import ./draft { Draft }
 import ./puzzle { Puzzle }
+import ./ranking { Rank, rank_of }
 import ./request { Goal }
 
 // How often shared data, or code that fetches, is sent to a fixed bank before it has to be.
@@ -115,32 +116,4 @@ fn place_with(
   }
 
   true
-}
-
-// Lower is better. A tie spares the fixed banks, whose room is worth the most.
-pub data Rank { first: Int = 0, second: Int = 0, is_fixed: Bool = false, luck: Int }
-pub Rank is Ordered
-
-pub fn rank_of(
-  draft: Draft,
-  puzzle: Puzzle,
-  bundle: [Int],
-  bank: Int,
-  goal: Goal,
-  luck: Int,
-) -> Rank {
-  far = bundle.sum(at => far_rate_in(draft, puzzle, at, bank))
-  away = bundle.count(at => puzzle.nodes[at].home?.bank != bank)
-  (first, second) = if goal == :fewest_switches { (far, away) } else { (away, far) }
-  Rank { first, second, is_fixed: puzzle.cartridge.is_fixed(bank), luck }
-}
-
-// The far calls and fetches that a waiting piece would make and get in this bank.
-pub fn far_rate_in(draft: Draft, puzzle: Puzzle, at: Int, bank: Int) -> Int {
-  puzzle.nodes[at].edges.sum(edge => {
-    is_outgoing = edge.from == at
-    theirs = draft.banks[if is_outgoing { edge.to } else { edge.from }] else return 0
-    (from, to) = if is_outgoing { (bank, theirs) } else { (theirs, bank) }
-    if puzzle.cartridge.sees(from, to) { 0 } else { edge.rate }
-  })
 }

@@ -115,7 +115,7 @@ pub fn Puzzle.afresh(self) -> Puzzle {
 // It's plain that some piece can't be placed. A puzzle may have no answer and still not be
 // hopeless.
 pub fn Puzzle.is_hopeless(self) -> Bool {
-  in_view = (@cartridge.fixed_count + 1) * @cartridge.bank_size
+  in_view = @cartridge.bytes_in_view()
   longest_run = @open_runs.max()
   @nodes.sum(node => node.size) > @cartridge.capacity()
     or @nodes.count(node => 2 * node.size > @cartridge.bank_size) > @cartridge.bank_count
@@ -126,7 +126,7 @@ pub fn Puzzle.is_hopeless(self) -> Bool {
 }
 
 fn needs_fixed_bank(layout: Layout, piece: Piece) -> Bool {
-  in_view = (layout.cartridge.fixed_count + 1) * layout.cartridge.bank_size
+  in_view = layout.cartridge.bytes_in_view()
   piece.is_code()
     and piece.size + piece.fetches.sum(fetch => layout.pieces[fetch.target].size) > in_view
 }

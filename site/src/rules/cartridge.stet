@@ -25,6 +25,9 @@ pub Cartridge is Json
 
 pub fn Cartridge.capacity(self) -> Int { @bank_size * @bank_count }
 
+// The most that can be visible at once: the fixed banks, and one switchable one.
+pub fn Cartridge.bytes_in_view(self) -> Int { (@fixed_count + 1) * @bank_size }
+
 pub fn Cartridge.is_fixed(self, bank: Int) -> Bool { bank < @fixed_count }
 
 // The address of a bank's first byte.

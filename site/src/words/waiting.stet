@@ -10,8 +10,7 @@ pub fn why_waiting(layout: Layout, id: Id) -> Text {
   }
 
   data = piece.reads.map(target => layout.pieces[target])
-  (needed, visible) =
-    (piece.size + data.sum(it => it.size), (hardware.fixed_count + 1) * hardware.bank_size)
+  (needed, visible) = (piece.size + data.sum(it => it.size), hardware.bytes_in_view())
   if needed > visible {
     return "needs {bytes_text(needed)} in view with its data, and only {visible.with_commas()} can be"
   }
