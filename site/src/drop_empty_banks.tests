@@ -1,4 +1,3 @@
-// Drop empty banks, from the Project menu.
 import test_tabs { BrowserTab, css, open_tab, wait }
 import ./visit {
   figures, has_toast, open_game, open_project_text, saved_game, select, status, whereabouts,

@@ -1,6 +1,8 @@
 // The piece or the bank that's being looked at.
 import ./project
+import ./rules/bank_map { map_bank }
 import ./rules/cartridge { Bank }
+import ./rules/layout { Layout }
 import ./rules/links { Link, links_of }
 import ./rules/piece { Id }
 
@@ -42,3 +44,10 @@ pub fn choose(chosen: Choice) {
 }
 
 pub fn clear() { @choice = none }
+
+// After empty banks are dropped, the chosen number may belong to another bank, or to none.
+pub fn close_bank_if_renumbered(before: Layout) {
+  some(:bank(number)) = @choice else return
+  was_shown = number < before.cartridge.bank_count
+  if was_shown and project.banks.get(number) != map_bank(before, number) { clear() }
+}

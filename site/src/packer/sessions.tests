@@ -4,13 +4,14 @@ import ../rules/cartridge { Cartridge }
 import ../rules/edits
 import ../rules/generated { any_cartridge, any_edit }
 import ../rules/layout { Layout }
+import ../rules/moves { Move }
 import ../rules/piece { Piece }
 import ../rules/samples { pin }
 import ../rules/switching { switches }
+import ../words/report { Report }
 import ./games { small_game }
 import ./judging { missed_saving }
 import ./pack { pack }
-import ./report { Move, Report }
 import ./request { Goal }
 
 type Slot = Int where 0 <= it < 7
@@ -105,7 +106,7 @@ fn expect_true_report(before: Layout, after: Layout) {
     }
   }
 
-  given = Report { before, after }
+  given = Report { change: :packing, before, after }
   expect given.moves() == moves
   expect given.summary().starts_with("No room was found for {left_over} piece") == (left_over > 0)
 }

@@ -1,13 +1,13 @@
 // The sidebar's lists of what the last packing or drop moved, and of the calls and fetches that
 // switch banks.
-import ../packer/report { Report }
-import ../packing
+import ../last_report
 import ../project
 import ../words/numbers { place_text }
+import ../words/report { Report }
 import ./piece_link { PieceLink }
 
 pub view OverviewPanel() {
-  if packing.last_report is some(latest) and not latest.moves().is_empty() {
+  if last_report.shown is some(latest) and not latest.moves().is_empty() {
     <Moves latest={latest}/>
   }
   <FarLinks/>

@@ -1,4 +1,5 @@
 // The lines above the board, which say how things stand and what to do next.
+import ../last_report
 import ../packing
 import ../project
 import ../words/numbers { bytes_text, counted }
@@ -14,7 +15,7 @@ pub view Status() {
 
 fn message() -> Text {
   if packing.repack.running { return "Trying thousands of packings…" }
-  if packing.last_report is some(latest) { return latest.summary() }
+  if last_report.shown is some(latest) { return latest.summary() }
   if project.is_unreadable {
     return "The saved project couldn't be read, so this is the example."
   }

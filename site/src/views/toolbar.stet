@@ -2,6 +2,7 @@
 import icons { Icon }
 import widgets/dialog
 import widgets/menus
+import ../drop_empty_banks
 import ../example
 import ../packing
 import ../project
@@ -68,7 +69,7 @@ view ProjectMenu() {
   <menus.Menu class="ghost">
     view label() { "Project" <Icon name={icons.chevron_down}/> }
     <menus.MenuItem on.click={dialogs.open(:text)}>"Edit, open or save as text…"</menus.MenuItem>
-    <menus.MenuItem on.click={packing.drop_empty_banks()}>"Drop empty banks"</menus.MenuItem>
+    <menus.MenuItem on.click={drop_empty_banks.run()}>"Drop empty banks"</menus.MenuItem>
     <menus.MenuItem on.click={start_over(Layout.empty(project.current.cartridge))}>
       "Start an empty game"
     </menus.MenuItem>
