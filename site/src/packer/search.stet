@@ -17,9 +17,9 @@ import ./lifting { lift_some }
 import ./merging { merged }
 import ./placing { place_waiting }
 import ./puzzle { Puzzle }
-import ./renumbering { nearer_home }
 import ./request { Goal, first_seed }
 import ./scoring { Scored, score_within }
+import ./trading { nearer_home }
 
 // The first stage shares its rounds among this many cycles.
 const cycles = 4

@@ -3,7 +3,7 @@ import ../rules/cartridge { Bank, Place }
 import ../rules/piece { Id }
 import ./puzzle { Puzzle }
 
-// The same packing, with those banks renumbered so that more pieces are in their old ones.
+// The same packing, once those banks have traded so that more pieces are in their old ones.
 pub fn nearer_home(puzzle: Puzzle, places: Map<Id, Place>) -> Map<Id, Place> {
   with_pins =
     Set.of(puzzle.nodes.filter(node => node.is_pinned).filter_map(node => node.home?.bank))
@@ -19,14 +19,15 @@ pub fn nearer_home(puzzle: Puzzle, places: Map<Id, Place>) -> Map<Id, Place> {
     votes.get_or_insert(pair, 0) += 1
   }
 
-  var numbers: List<Bank> = List.filled_by(puzzle.cartridge.bank_count, bank => bank)
+  // Where each bank's contents will go.
+  var destinations: List<Bank> = List.filled_by(puzzle.cartridge.bank_count, bank => bank)
   var settled = Set<Bank>()
   for (bank, home) in votes.keys().sorted_by(pair => -votes[pair]) {
-    holder = numbers.find(home) else panic("each number has a bank")
+    holder = destinations.find(home) else panic("each bank is some bank's destination")
     if settled.has(bank) or settled.has(holder) { continue }
-    numbers.swap(bank, holder)
+    destinations.swap(bank, holder)
     settled.add(bank)
   }
 
-  Map.of_pairs(places.map((id, place) => (id, Place { ..place, bank: numbers[place.bank] })))
+  Map.of_pairs(places.map((id, place) => (id, Place { ..place, bank: destinations[place.bank] })))
 }

@@ -1,7 +1,7 @@
 import ../rules/cartridge { Cartridge }
 import ../rules/samples { art, at, layout_of, pin, small }
 
-test "banks take the number that most of their pieces had, unless they're fixed or have a pin" {
+test "a bank's pieces go to where most of them were, unless either bank is fixed or has a pin" {
   homes = [at(1, 1024), at(1, 1025), at(2, 1024), at(2, 1025), at(0, 0), pin(3, 1024), at(4, 1024)]
   puzzle = Puzzle.of(
     layout_of(List.filled_by(homes.size, id => art("p{id}", 1, homes[id])), Cartridge {
