@@ -35,7 +35,7 @@ fn bank_of_code(id: Id?) -> Bank? {
 
 // Whether some other piece is selected, which has no link to this one.
 pub fn is_unrelated(id: Id) -> Bool {
-  @piece_id is some(selected) and selected != id and not @links.any(link => link.other == id)
+  @piece_id is some(selected) and selected != id and not @links.any(link => link.other_end() == id)
 }
 
 pub fn choose(chosen: Choice) {

@@ -78,15 +78,13 @@ pub fn Puzzle.of(layout: Layout) -> Puzzle {
       nodes[target].partners.push_unique(at)
     }
 
-    for call in piece.calls {
-      edges.push(Edge { from: at, to: position_of(layout, call.callee), rate: call.rate })
-    }
-
-    for fetch in piece.fetches {
-      target = position_of(layout, fetch.target)
-      edges.push(Edge { from: at, to: target, rate: fetch.rate })
-      nodes[at].fetch_partners.push(target)
-      nodes[target].fetch_partners.push(at)
+    for trip in piece.trips() {
+      target = position_of(layout, trip.to)
+      edges.push(Edge { from: at, to: target, rate: trip.rate })
+      if trip.kind == :fetch {
+        nodes[at].fetch_partners.push(target)
+        nodes[target].fetch_partners.push(at)
+      }
     }
   }
 

@@ -1,44 +1,34 @@
 // A piece's reads, calls and fetches, in both directions.
 import ./layout { Layout }
-import ./piece { Id }
+import ./piece { Id, Rate, Trip, TripKind }
 
-pub table Relation | heading: Str {
-  reads            | "Reads"
-  read_by          | "Read by"
-  calls            | "Calls"
-  called_by        | "Called by"
-  fetches          | "Fetches"
-  fetched_by       | "Fetched by"
+pub type LinkKind = read | trip(TripKind, Rate)
+
+// A link as it's seen from one end. So code that calls itself has two, one each way.
+pub data Link { from: Id, to: Id, kind: LinkKind, is_outgoing: Bool }
+
+pub fn Link.other_end(self) -> Id {
+  if @is_outgoing { @to } else { @from }
 }
-
-// A read has no rate.
-pub data Link { relation: Relation, other: Id, rate: Int? = none }
 
 pub fn links_of(layout: Layout, id: Id) -> List<Link> {
   piece = layout.pieces[id]
-  var links = piece.reads.map(other => Link { relation: :reads, other })
-  links.append(layout.readers_of(id).map(other => Link { relation: :read_by, other }))
-  for call in piece.calls {
-    links.push(Link { relation: :calls, other: call.callee, rate: call.rate })
+  var links = piece.reads.map(to => Link { from: id, to, kind: :read, is_outgoing: true })
+  links.append(piece.trips().map(trip => link_for(id, trip, is_outgoing: true)))
+  for from in layout.readers_of(id) {
+    links.push(Link { from, to: id, kind: :read, is_outgoing: false })
   }
 
-  for fetch in piece.fetches {
-    links.push(Link { relation: :fetches, other: fetch.target, rate: fetch.rate })
-  }
-
-  for other, code in layout.pieces {
-    for call in code.calls {
-      if call.callee == id {
-        links.push(Link { relation: :called_by, other, rate: call.rate })
-      }
-    }
-
-    for fetch in code.fetches {
-      if fetch.target == id {
-        links.push(Link { relation: :fetched_by, other, rate: fetch.rate })
-      }
+  for from, code in layout.pieces {
+    if not code.is_code() { continue }
+    for trip in code.trips() {
+      if trip.to == id { links.push(link_for(from, trip, is_outgoing: false)) }
     }
   }
 
   links
+}
+
+fn link_for(from: Id, trip: Trip, is_outgoing: Bool) -> Link {
+  Link { from, to: trip.to, kind: :trip(trip.kind, trip.rate), is_outgoing }
 }

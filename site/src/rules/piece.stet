@@ -38,6 +38,11 @@ pub data Call { callee: Id, rate: Rate }
 // Unlike a read, a fetch may switch its target's bank in.
 pub data Fetch { target: Id, rate: Rate }
 
+pub type TripKind = call | fetch
+
+// A call or a fetch, for the code that treats them alike. They're saved in separate lists.
+pub data Trip { kind: TripKind, to: Id, rate: Rate }
+
 pub data Piece {
   name: Name,
   kind: Kind,
@@ -56,6 +61,12 @@ pub type Pieces = Map<Id, Piece>
 pub fn Piece.is_code(self) -> Bool { @kind == :code }
 pub fn Piece.is_pinned(self) -> Bool { @spot is :pinned(_) }
 pub fn Piece.is_waiting(self) -> Bool { @spot is :waiting(_) }
+
+// Its calls, and then its fetches.
+pub fn Piece.trips(self) -> List<Trip> {
+  @calls.map(call => Trip { kind: :call, to: call.callee, rate: call.rate })
+    + @fetches.map(fetch => Trip { kind: :fetch, to: fetch.target, rate: fetch.rate })
+}
 
 pub fn Piece.has_fetch_of(self, id: Id) -> Bool { @fetches.any(fetch => fetch.target == id) }
 

@@ -1,16 +1,14 @@
 // What a layout costs as the game runs.
 import ./cartridge { Bank }
 import ./layout { Layout }
-import ./piece { Call, Fetch, Id, Piece, Rate }
+import ./piece { Call, Fetch, Id, Piece, Rate, TripKind }
 
 // A far call or fetch switches to its target's bank, and switches back when it's done.
-pub const switches_per_trip = 2
-
-pub type LinkKind = call | fetch
+const switches_per_trip = 2
 
 // A call or a fetch of something that the code can't see, and how many switches a second that
 // takes. `bank` is the one that's switched in.
-pub data FarLink { from: Id, to: Id, kind: LinkKind, bank: Bank, switches: Int }
+pub data FarLink { from: Id, to: Id, kind: TripKind, rate: Rate, bank: Bank, switches: Int }
 
 // The costliest come first. A link to or from a piece that's waiting isn't counted.
 pub fn far_links(layout: Layout) -> List<FarLink> {
@@ -33,10 +31,10 @@ fn far_links_from(layout: Layout, from: Id) -> List<FarLink> {
     + piece.fetches.filter_map(fetch => if_far(layout, from, fetch.target, :fetch, fetch.rate))
 }
 
-fn if_far(layout: Layout, from: Id, to: Id, kind: LinkKind, rate: Rate) -> FarLink? {
+fn if_far(layout: Layout, from: Id, to: Id, kind: TripKind, rate: Rate) -> FarLink? {
   (here, there) = (try layout.pieces[from].place(), try layout.pieces[to].place())
   if layout.cartridge.sees(here.bank, there.bank) { return none }
-  FarLink { from, to, kind, bank: there.bank, switches: rate * switches_per_trip }
+  FarLink { from, to, kind, rate, bank: there.bank, switches: rate * switches_per_trip }
 }
 
 pub fn switches(layout: Layout) -> Int {
@@ -79,9 +77,10 @@ spec fn fetch_entries(layout: Layout, from: Id, fetches: [Fetch]) -> List<FarLin
   fetches.filter_map(fetch => entry_for(layout, from, fetch.target, :fetch, fetch.rate))
 }
 
-spec fn entry_for(layout: Layout, from: Id, to: Id, kind: LinkKind, rate: Rate) -> FarLink? {
+spec fn entry_for(layout: Layout, from: Id, to: Id, kind: TripKind, rate: Rate) -> FarLink? {
   if cost_of(layout, try layout.pieces.get(from), to, rate) == 0 { return none }
-  FarLink { from, to, kind, bank: try layout.pieces.get(to)?.place()?.bank, switches: 2 * rate }
+  bank = try layout.pieces.get(to)?.place()?.bank
+  FarLink { from, to, kind, rate, bank, switches: 2 * rate }
 }
 
 // The entries of the first `count` pieces add up to what those pieces cost.

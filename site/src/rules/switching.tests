@@ -9,17 +9,17 @@ test "only a call into another switchable bank costs switches" {
     code("waiting", 1, calls: [(3, 9000)]),
   ])
   expect far_links(layout) == [
-    FarLink { from: 1, to: 3, kind: :call, bank: 2, switches: 60 },
-    FarLink { from: 0, to: 1, kind: :call, bank: 1, switches: 14 },
+    FarLink { from: 1, to: 3, kind: :call, rate: 30, bank: 2, switches: 60 },
+    FarLink { from: 0, to: 1, kind: :call, rate: 7, bank: 1, switches: 14 },
   ]
   expect switches(layout) == 74
 }
 
 test "a fetch is free in its code's own bank or a fixed one, and otherwise costs two switches" {
   expect far_links(jukebox()) == [
-    FarLink { from: 0, to: 3, kind: :fetch, bank: 2, switches: 120 },
-    FarLink { from: 0, to: 1, kind: :call, bank: 2, switches: 10 },
-    FarLink { from: 0, to: 2, kind: :fetch, bank: 1, switches: 10 },
+    FarLink { from: 0, to: 3, kind: :fetch, rate: 60, bank: 2, switches: 120 },
+    FarLink { from: 0, to: 1, kind: :call, rate: 5, bank: 2, switches: 10 },
+    FarLink { from: 0, to: 2, kind: :fetch, rate: 5, bank: 1, switches: 10 },
   ]
   expect switches(jukebox()) == 140
 }

@@ -2,8 +2,7 @@
 // piece.
 import ../project
 import ../rules/links { Link }
-import ../rules/piece { Id }
-import ../rules/switching { LinkKind, switches_per_trip }
+import ../rules/piece { Id, TripKind }
 import ../selection
 import ./geometry { Area, Grid, curve_between }
 
@@ -20,31 +19,25 @@ pub table WireKind | label: Str {
 
 data Wire { from: Id, to: Id, kind: WireKind, rate: Int = 0 }
 
-live wires: List<Wire> = if selection.piece_id is some(id) {
-  selection.links.map(link => wire_for(id, link))
+live wires: List<Wire> = if selection.piece_id is not none {
+  selection.links.map(wire_for)
 } else {
   project.far_links[..min(project.far_links.size, most_wires)].map(link => Wire {
     from: link.from,
     to: link.to,
     kind: wire_kind(link.kind, is_far: true),
-    rate: link.switches / switches_per_trip,
+    rate: link.rate,
   })
 }
 
-fn wire_for(id: Id, link: Link) -> Wire {
-  (from, to) = if link.relation is :reads | :calls | :fetches {
-    (id, link.other)
-  } else {
-    (link.other, id)
-  }
-
-  rate = link.rate else return Wire { from, to, kind: :reading }
+fn wire_for(link: Link) -> Wire {
+  (from, to) = (link.from, link.to)
+  :trip(kind, rate) = link.kind else return Wire { from, to, kind: :reading }
   is_far = project.far_links.any(far => far.from == from and far.to == to)
-  kind: LinkKind = if link.relation is :fetches | :fetched_by { :fetch } else { :call }
   Wire { from, to, kind: wire_kind(kind, is_far), rate }
 }
 
-table wire_kind(kind: LinkKind, is_far: Bool) -> WireKind {
+table wire_kind(kind: TripKind, is_far: Bool) -> WireKind {
   :call  | true  => :far
   :call  | false => :near
   :fetch | true  => :far_fetch

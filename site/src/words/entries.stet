@@ -1,7 +1,6 @@
 // Reads the values that a person types, whether into a form or into a project's text.
 import ../rules/cartridge { Address, Bank, BankSize, Cartridge, Place, address_space, max_banks }
-import ../rules/piece { Alignment, ByteCount, Name, Rate, max_rate }
-import ../rules/switching { LinkKind }
+import ../rules/piece { Alignment, ByteCount, Name, Rate, TripKind, max_rate }
 import ./numbers { read_number }
 
 pub data Mistake { message: Text }
@@ -23,7 +22,7 @@ pub fn alignment(typed: Str) -> Alignment fails Mistake {
   fail mistake("An alignment is a power of two, up to 32,768.")
 }
 
-pub fn rate(typed: Str, kind: LinkKind) -> Rate fails Mistake {
+pub fn rate(typed: Str, kind: TripKind) -> Rate fails Mistake {
   if read_number(typed) is some(number) and Rate.of(number) is some(valid) { return valid }
   fail mistake("A {kind.name} happens from 1 to {max_rate.with_commas()} times a second.")
 }
