@@ -23,8 +23,8 @@ html, body { background: var(--desk); }
 .kind-level { --kind: #9fdd94; }
 .kind-data { --kind: #ddd8c8; }
 
-.wire-far { --wire: var(--far); }
-.wire-near, .wire-near_fetch { --wire: white; }
+.wire-far_call { --wire: var(--far); }
+.wire-near_call, .wire-near_fetch { --wire: white; }
 .wire-far_fetch { --wire: #2fd8ff; }
 .wire-reading { --wire: #ffe14d; }
 

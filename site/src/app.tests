@@ -37,10 +37,10 @@ test "a fetch that switches has its own kind of wire, and is marked in the sideb
   tab = open_game(music_game)
   expect figures(tab)[0] == "140" and tab.count(css("#shelf")) == 0
   expect visit.status(tab).starts_with("Everything fits. Each blue wire is a fetch")
-  expect tab.texts(css("#far-calls li"))
+  expect tab.texts(css("#far-links li"))
     == ["player → waltz (fetch) 120", "player → mixer 10", "player → intro (fetch) 10"]
   expect tab.texts(css(".legend li:has(.wire-far_fetch)")) == ["Fetch that switches"]
-  kinds = ["far", "near", "far_fetch", "near_fetch", "reading"]
+  kinds = ["far_call", "near_call", "far_fetch", "near_fetch", "reading"]
   expect kinds.map(kind => tab.count(css(".wire.wire-{kind}"))) == [1, 0, 2, 0, 0]
   visit.select(tab, "waltz")
   expect kinds.map(kind => tab.count(css(".wire.wire-{kind}"))) == [0, 0, 1, 1, 0]

@@ -5,7 +5,7 @@ with test_tabs
 
 test "the far calls are listed, with the costliest first" {
   set_time_limit(120s)
-  expect open_game().texts(css("#far-calls li"))
+  expect open_game().texts(css("#far-links li"))
     == ["hero → physics 120", "boot → hero 20", "boot → cave 2"]
 }
 

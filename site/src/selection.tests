@@ -14,7 +14,8 @@ test "selected code shows its links, and the banks that it can't see" {
   expect tab.texts(css("[data-relation=called_by] li")) == ["boot 10/s · bank 0"]
   expect tab.texts(css(".unseen strong")) == ["Bank 2", "Bank 3"]
   expect tab.texts(css(".faded")) == ["cave", "cave_map", "song"]
-  expect ["far", "near", "reading"].map(kind => tab.count(css(".wire.wire-{kind}"))) == [2, 1, 1]
+  expect ["far_call", "near_call", "reading"].map(kind => tab.count(css(".wire.wire-{kind}")))
+    == [2, 1, 1]
 }
 
 test "a link leads to its piece, and Escape closes the details" {
@@ -59,5 +60,6 @@ test "code that calls itself is listed at both ends, and a waiting piece has no 
   expect tab.texts(css("[data-relation=called_by] li")) == ["a 3/s · bank 1", "b 2/s · bank 0"]
   expect tab.texts(css("[data-relation=fetches] li")) == ["e 7/s · waiting"]
   expect visit.figures(tab)[0] == "4" and tab.count(css(".wire")) == 5
-  expect ["reading", "near", "far"].map(kind => tab.count(css(".wire.wire-{kind}"))) == [1, 3, 1]
+  expect ["reading", "near_call", "far_call"].map(kind => tab.count(css(".wire.wire-{kind}")))
+    == [1, 3, 1]
 }

@@ -36,7 +36,7 @@ view FarLinks() {
       "Running code sees its own bank and the fixed ones. A call or a fetch into any other bank takes two switches: one in, and one back."
     </p>
     if project.far_links.first() is some(worst) {
-      <ul id="far-calls" class="lines">
+      <ul id="far-links" class="lines">
         for index, link in project.far_links key index {
           <li class="metered" style.background-size="{link.switches * 100 / worst.switches}% 2px">
             <span>

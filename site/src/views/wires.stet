@@ -10,8 +10,8 @@ import ./geometry { Area, Grid, curve_between }
 pub const most_wires = 60
 
 pub table WireKind | label: Str {
-  far              | "Call that switches"
-  near             | "Free call"
+  far_call         | "Call that switches"
+  near_call        | "Free call"
   far_fetch        | "Fetch that switches"
   near_fetch       | "Free fetch"
   reading          | "Read"
@@ -38,8 +38,8 @@ fn wire_for(link: Link) -> Wire {
 }
 
 table wire_kind(kind: TripKind, is_far: Bool) -> WireKind {
-  :call  | true  => :far
-  :call  | false => :near
+  :call  | true  => :far_call
+  :call  | false => :near_call
   :fetch | true  => :far_fetch
   :fetch | false => :near_fetch
 }

@@ -9,7 +9,7 @@ test "only the 60 costliest links have wires, until a piece is selected" {
   routines = List.filled_by(61, i => "code r{i} 10 at 1:{0x400 + 10 * i}\n").join("")
   tab = open_game("cartridge 2 x 1K fixed 1\ncode main 10 at 0:$0000\n{calls}{routines}")
   expect figures(tab)[0] == "3,782"
-  expect (tab.count(css("#far-calls li")), tab.count(css(".wire"))) == (61, 60)
+  expect (tab.count(css("#far-links li")), tab.count(css(".wire"))) == (61, 60)
   expect tab.texts(css(".board .hint"))[0]
     .ends_with("The 60 costliest calls and fetches have wires.")
   select(tab, "main")
