@@ -142,8 +142,11 @@ fn check_all_links(pieces: Pieces) {
 fn check_links(pieces: Pieces, piece: Piece) {
   claim succeeds == has_sound_links(pieces, piece)
 
-  has_links = not piece.reads.is_empty() or not piece.calls.is_empty()
-  if has_links and not piece.is_code() { fail Fault.links_from_data(piece) }
+  if not piece.is_code() {
+    if piece.reads.is_empty() and piece.calls.is_empty() and piece.fetches.is_empty() { return }
+    fail Fault.links_from_data(piece)
+  }
+
   for id in piece.reads {
     target = pieces.get(id) else fail Fault.link_to_nothing(piece)
     if target.is_code() { fail Fault.reads_code(piece, target) }
@@ -158,10 +161,10 @@ fn check_links(pieces: Pieces, piece: Piece) {
 }
 
 fn check_fetches(pieces: Pieces, piece: Piece) {
+  proved require piece.is_code()
   claim succeeds == has_sound_fetches(pieces, piece)
 
   for fetch in piece.fetches {
-    if not piece.is_code() { fail Fault.links_from_data(piece) }
     target = pieces.get(fetch.target) else fail Fault.link_to_nothing(piece)
     if target.is_code() { fail Fault.fetches_code(piece, target) }
     if piece.reads.has(fetch.target) { fail Fault.reads_and_fetches(piece, target) }
