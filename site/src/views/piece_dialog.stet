@@ -1,13 +1,13 @@
 // The form that adds a piece, or edits the one with this id.
-import widgets/combobox { MultiSelect, Option }
-import widgets/toasts
 import ../project
 import ../rules/edits { unused_id }
 import ../rules/piece { Id, Kind, Piece, alignments }
 import ../selection
 import ../words/entries { Mistake }
+import ../words/link_field { LinkField }
 import ../words/piece_entry { LinkEntry, PieceEntry, with_targets }
 import ./dialogs { FormDialog }
+import ./piece_picker { PiecePicker, name_of }
 
 pub view PieceDialog(id: Id?) {
   var at_opening = entry_for(id)
@@ -49,8 +49,6 @@ fn entry_for(id: Id?) -> PieceEntry {
   find(id).map(piece => PieceEntry.of(piece)) else PieceEntry {}
 }
 
-fn name_of(id: Id) -> Text { find(id).map(piece => "{piece.name}") else "(deleted)" }
-
 view Basics(edit entry: PieceEntry) {
   <div class="pair">
     <label>
@@ -83,99 +81,52 @@ view Basics(edit entry: PieceEntry) {
 }
 
 view LinkFields(id: Id?, edit entry: PieceEntry) {
-  live code = project.current.ids_where(piece => piece.is_code()).filter(other => other != id)
-  live data = project.current.ids_where(piece => not piece.is_code()).filter(other => other != id)
-
   <PiecePicker
-    label="Reads"
-    offered={@data}
+    field={:reads}
+    editing={id}
     chosen={@entry.reads}
-    search={edit @entry.unchosen.reads}
+    unchosen={edit @entry.unchosen.reads}
     on.change={@entry.reads = value}
   />
   <RatedLinks
-    label="Calls"
+    field={:calls}
     preposition="to"
-    offered={@code}
+    editing={id}
     links={edit @entry.calls}
-    search={edit @entry.unchosen.calls}
+    unchosen={edit @entry.unchosen.calls}
   />
   <RatedLinks
-    label="Fetches"
+    field={:fetches}
     preposition="of"
-    offered={@data}
+    editing={id}
     links={edit @entry.fetches}
-    search={edit @entry.unchosen.fetches}
+    unchosen={edit @entry.unchosen.fetches}
   />
 }
 
 view RatedLinks(
-  label: Literal,
+  field: LinkField,
   preposition: Str,
-  offered: List<Id>,
+  editing: Id?,
   edit links: List<LinkEntry>,
-  edit search: Text,
+  edit unchosen: Text,
 ) {
   <PiecePicker
-    label={label}
-    offered={offered}
+    field={field}
+    editing={editing}
     chosen={@links.map(link => link.target)}
-    search={edit @search}
+    unchosen={edit @unchosen}
     on.change={@links = with_targets(@links, value)}
   />
   for index, link in @links {
     <label class="rate">
       <span>{name_of(link.target)}</span>
       <input
-        aria-label="{label} a second {preposition} {name_of(link.target)}"
+        aria-label="{field.label} a second {preposition} {name_of(link.target)}"
         inputmode="numeric"
         value={edit @links[index].rate}
       />
-      <span class="muted">"{label.lower_ascii()} a second"</span>
+      <span class="muted">"{field.label.lower_ascii()} a second"</span>
     </label>
   }
 }
-
-view PiecePicker(
-  label: Literal,
-  offered: List<Id>,
-  chosen: List<Id>,
-  edit search: Text,
-  on.change: List<Id>,
-) {
-  live matches = offered
-    .filter(id => not chosen.has(id) and name_of(id).lower_ascii().contains(@search.lower_ascii()))
-    .sorted_by(id => name_of(id) != @search)
-
-  // Enter takes the first row. So if the text names a piece that isn't listed, a row that chooses
-  // nothing goes ahead of the other matches.
-  live stand_in: List<Option> = match project.current.ids_where(piece => piece.name == @search) {
-    [named] if not @matches.is_empty() and not @matches.has(named) => {
-      reason = if chosen.has(named) { "is already chosen" } else { "can't go in {label}" }
-      [Option { value: "none", label: "{@search} {reason}" }]
-    }
-    else => []
-  }
-
-  fn choose(options: [Option]) {
-    if options.first_where(option => option.value == "none") is some(refused) {
-      toasts.show("{refused.label}.")
-    }
-
-    on.change(options.filter_map(option => option.value.to_int()))
-  }
-
-  <div class="picker">
-    <label for={label}>{label}</label>
-    <MultiSelect
-      id={label}
-      placeholder="Find a piece…"
-      chosen={chosen.map(option_for)}
-      options={@stand_in + @matches.map(option_for)}
-      on.search={@search = value.trim()}
-      on.change={choose(value)}
-    />
-  </div>
-}
-
-fn option_for(id: Id) -> Option { Option { value: "{id}", label: name_of(id) } }

@@ -1,6 +1,7 @@
 // A piece as it stands in its form, where any field may be half typed.
 import ../rules/piece { Call, Fetch, Id, Kind, Piece, Spot }
 import ./entries { Mistake }
+import ./link_field { LinkField }
 import ./numbers { place_text }
 
 // A call or a fetch.
@@ -63,10 +64,18 @@ pub fn PieceEntry.to_piece(self, spot: Spot) -> Piece fails Mistake {
   piece
 }
 
+fn Unchosen.text_in(self, field: LinkField) -> Str {
+  match field {
+    :reads => @reads
+    :calls => @calls
+    :fetches => @fetches
+  }
+}
+
 fn Unchosen.complaint(self) -> Text {
-  sentences = [("Reads", @reads), ("Calls", @calls), ("Fetches", @fetches)]
-    .filter(((_, typed)) => not typed.is_empty())
-    .map(((field, typed)) => "{field} still has “{typed}” typed in.")
+  sentences = LinkField.all
+    .filter(field => not @text_in(field).is_empty())
+    .map(field => "{field.label} still has “{@text_in(field)}” typed in.")
   "{sentences.join(" ")} Choose a piece, or clear it."
 }
 
