@@ -7,11 +7,19 @@ type Tie = read | fetch
 
 // Whether a bundle in this bank would keep its ties to all the pieces that are placed.
 pub fn keeps_ties(draft: Draft, puzzle: Puzzle, bundle: [Int], bank: Int) -> Bool {
-  bundle.all(at => {
+  for at in bundle {
     node = puzzle.nodes[at]
-    not node.partners.any(it => breaks(:read, puzzle, node, bank, draft.banks[it]))
-      and not node.fetch_partners.any(it => breaks(:fetch, puzzle, node, bank, draft.banks[it]))
-  })
+    for partner in node.partners {
+      if breaks(:read, puzzle, node, bank, draft.banks[partner]) { return false }
+    }
+
+    if not puzzle.has_fetches { continue }
+    for partner in node.fetch_partners {
+      if breaks(:fetch, puzzle, node, bank, draft.banks[partner]) { return false }
+    }
+  }
+
+  true
 }
 
 // Whether a piece in `bank` would break a tie to one in `partner_bank`, which is none if that
@@ -35,7 +43,7 @@ pub fn bundle_for_fixed_bank(draft: Draft, puzzle: Puzzle, at: Int) -> List<Int>
 
 // Follows reads among the waiting pieces: code's data, that data's other readers, and so on.
 pub fn bundle_for_switchable_bank(draft: Draft, puzzle: Puzzle, at: Int) -> List<Int> {
-  walk(puzzle, at, Int.max_value(), (tie, _, partner) => tie == :read and draft.is_waiting(partner))
+  walk(puzzle, at, none, (tie, _, partner) => tie == :read and draft.is_waiting(partner))
     else panic("there's no limit, and a waiting piece has no pin")
 }
 
@@ -63,18 +71,20 @@ pub fn bundle_with_placed(draft: Draft, puzzle: Puzzle, at: Int, bank: Int) -> L
 fn walk(
   puzzle: Puzzle,
   first: Int,
-  most_bytes: Int,
+  most_bytes: Int?,
   comes_along: fn(Tie, Node, Int) -> Bool,
 ) -> List<Int>? {
   var bundle: List<Int> = [first], next = 0, bytes = puzzle.nodes[first].size
   while next < bundle.size {
     node = puzzle.nodes[bundle[next]]
     for tie in Tie.all {
+      if tie == :fetch and not puzzle.has_fetches { break }
       for partner in if tie == :read { node.partners[..] } else { node.fetch_partners[..] } {
         if not comes_along(tie, node, partner) or bundle.has(partner) { continue }
         bundle.push(partner)
         bytes += puzzle.nodes[partner].size
-        if puzzle.nodes[partner].is_pinned or bytes > most_bytes { return none }
+        is_too_large = most_bytes is some(most) and bytes > most
+        if is_too_large or puzzle.nodes[partner].is_pinned { return none }
       }
     }
 

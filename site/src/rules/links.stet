@@ -20,7 +20,7 @@ pub fn links_of(layout: Layout, id: Id) -> List<Link> {
   }
 
   for from, code in layout.pieces {
-    if not code.is_code() { continue }
+    if not code.has_trip_to(id) { continue }
     for trip in code.trips() {
       if trip.to == id { links.push(link_for(from, trip, is_outgoing: false)) }
     }

@@ -70,6 +70,10 @@ pub fn Piece.trips(self) -> List<Trip> {
 
 pub fn Piece.has_fetch_of(self, id: Id) -> Bool { @fetches.any(fetch => fetch.target == id) }
 
+pub fn Piece.has_trip_to(self, id: Id) -> Bool {
+  @calls.any(call => call.callee == id) or @has_fetch_of(id)
+}
+
 pub fn Piece.place(self) -> Place? {
   match @spot {
     :waiting(_) => none
