@@ -4,11 +4,10 @@ import ../rules/cartridge { Cartridge }
 import ../rules/edits
 import ../rules/generated { any_cartridge, any_edit }
 import ../rules/layout { Layout }
-import ../rules/moves { Move }
 import ../rules/piece { Piece }
 import ../rules/samples { pin }
 import ../rules/switching { switches }
-import ../words/report { Report }
+import ../words/report { Move, Report }
 import ./games { small_game }
 import ./judging { missed_saving }
 import ./pack { pack }

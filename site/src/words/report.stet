@@ -1,6 +1,7 @@
 // Says what came of a packing, or of dropping the empty banks.
+import ../rules/cartridge { Place }
 import ../rules/layout { Layout }
-import ../rules/moves { Move, moves_between }
+import ../rules/piece { Id }
 import ../rules/switching { switches }
 import ./dropped_banks { describe_drop }
 import ./numbers { counted }
@@ -9,7 +10,31 @@ pub type Change = packing | dropping_banks
 
 pub data Report { change: Change, before: Layout, after: Layout }
 
-pub fn Report.moves(self) -> List<Move> { moves_between(@before, @after) }
+pub data Move { key id: Id, from: Place?, to: Place }
+
+pub fn Report.moves(self) -> List<Move> {
+  claim every move in result { is_move(self, move) }
+  claim every id, piece in @after.pieces {
+    if piece.place() is some(to)
+        and @before.pieces.get(id) is some(was)
+        and was.last_place() != to {
+      result.has(Move { id, from: was.last_place(), to })
+    }
+  }
+
+  @after.pieces.filter_map((id, piece) => {
+    (from, to) = (@before.pieces[id].last_place(), try piece.place())
+    if from == to { none } else { some(Move { id, from, to }) }
+  })
+}
+
+spec fn is_move(report: Report, move: Move) -> Bool {
+  report.before.pieces.get(move.id) is some(was)
+    and report.after.pieces.get(move.id) is some(now)
+    and was.last_place() == move.from
+    and now.place() == move.to
+    and move.from != move.to
+}
 
 pub fn Report.summary(self) -> Text {
   moved = "{counted(@moves().size, "piece", "pieces")} moved."
