@@ -13,6 +13,7 @@ pub fn keeps_ties(draft: Draft, puzzle: Puzzle, bundle: [Int], bank: Int) -> Boo
       if breaks(:read, puzzle, node, bank, draft.banks[partner]) { return false }
     }
 
+    // Here and in `walk`, even looking at the empty lists slows a large game that has no fetches.
     if not puzzle.has_fetches { continue }
     for partner in node.fetch_partners {
       if breaks(:fetch, puzzle, node, bank, draft.banks[partner]) { return false }
